@@ -1,0 +1,71 @@
+// One exchange on the wire: the phone's request, and the SIM's reply.
+import ./problem { Problem }
+
+const chaining_bit: u8 = 0x10
+
+// The class never includes the chaining bit, so all parts of a chain have equal headers.
+pub data Header { class: u8, instruction: u8, p1: u8 = 0, p2: u8 = 0 }
+
+pub type Part = List<u8> where 1 <= it.size <= 255
+
+pub type Body =
+  | asks(u8)          // The phone wants up to this many bytes, where 0 means 256.
+  | sends(Part)       // This is all of a command's data, or its last part.
+  | sends_part(Part)  // Another part follows.
+
+pub data Request { header: Header, body: Body }
+
+// A count of 0 means 256 or more.
+pub type Status = done | prompt_pending(u8) | more(u8) | wrong_length(u8) | refused(u16)
+
+pub data Reply { data: List<u8>, status: Status }
+pub data Exchange { request: Request, reply: Reply }
+
+pub fn read_request(bytes: [u8]) -> Request {
+  [class, instruction, p1, p2, length, ..] = bytes else fail Problem.short_request
+  header = Header { class: class & ~chaining_bit, instruction, p1, p2 }
+  is_chained = (class & chaining_bit) != 0
+  data = bytes[5..]
+  if data.is_empty() {
+    if is_chained { fail Problem.empty_part }
+    return Request { header, body: :asks(length) }
+  }
+
+  if data.size != length { fail Problem.wrong_data_length }
+  Request { header, body: if is_chained { :sends_part(data) } else { :sends(data) } }
+}
+
+fn read_status(first: u8, second: u8) -> Status? {
+  match first {
+    0x90 if second == 0 => :done
+    0x91 => :prompt_pending(second)
+    0x61 | 0x9f => :more(second)
+    0x6c => :wrong_length(second)
+    0x62..=0x6f | 0x90..=0x9e => :refused(u16(first) * 256 + second)
+    else => none
+  }
+}
+
+pub fn read_reply(bytes: [u8], request: Request) -> Reply {
+  if bytes.size < 2 { fail Problem.no_status }
+  end = bytes.size - 2
+  status = read_status(bytes[end], bytes[end + 1]) else fail Problem.no_status
+  if end > request.room_for_reply() { fail Problem.unwanted_data }
+  Reply { data: bytes[..end], status }
+}
+
+fn Request.room_for_reply(self) -> Int {
+  match @body {
+    :asks(0) => 256
+    :asks(length) => length
+    :sends(_) | :sends_part(_) => 0
+  }
+}
+
+// The data that the phone sends in this request.
+pub fn Request.data(self) -> [u8] {
+  match @body {
+    :asks(_) => []
+    :sends(part) | :sends_part(part) => part
+  }
+}

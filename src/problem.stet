@@ -1,0 +1,21 @@
+// Everything that can be wrong with a trace or a script.
+//
+// A problem holds no data, and its message is fixed. Any byte of damaged input might be part of a
+// PIN, so don't add a case that quotes one.
+
+pub table Problem   | message: Str {
+  // Lines and exchanges
+  no_direction      | "expected a line that begins with >, < or #"
+  bad_hex           | "expected pairs of hex digits"
+  short_request     | "the phone's message is shorter than its five-byte header"
+  wrong_data_length | "the length in the header doesn't match the data after it"
+  empty_part        | "a part of a chained command has no data"
+  no_status         | "the SIM's reply doesn't end with two status bytes"
+  sim_spoke_first   | "the SIM sent a message, but the phone must start every exchange"
+  no_reply          | "the SIM didn't reply to this message"
+  unwanted_data     | "the SIM sent more data than the phone asked for"
+}
+
+pub data Fault { line: Int, problem: Problem }
+
+pub fn Fault.describe(self) -> Text { "line {@line}: {@problem.message}" }
