@@ -3,6 +3,15 @@ import ./problem { Problem }
 
 const chaining_bit: u8 = 0x10
 
+pub table Instruction | code: u8 | class: u8 | title: Str {
+  terminal_profile    | 0x10     | 0x80      | "TERMINAL PROFILE"
+  fetch               | 0x12     | 0x80      | "FETCH"
+  terminal_response   | 0x14     | 0x80      | "TERMINAL RESPONSE"
+  get_response        | 0xc0     | 0x00      | "GET RESPONSE"
+  envelope            | 0xc2     | 0x80      | "ENVELOPE"
+  status              | 0xf2     | 0x80      | "STATUS"
+}
+
 // The class never includes the chaining bit, so all parts of a chain have equal headers.
 pub data Header { class: u8, instruction: u8, p1: u8 = 0, p2: u8 = 0 }
 

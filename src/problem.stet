@@ -3,17 +3,26 @@
 // A problem holds no data, and its message is fixed. Any byte of damaged input might be part of a
 // PIN, so don't add a case that quotes one.
 
-pub table Problem   | message: Str {
+pub table Problem    | message: Str {
   // Lines and exchanges
-  no_direction      | "expected a line that begins with >, < or #"
-  bad_hex           | "expected pairs of hex digits"
-  short_request     | "the phone's message is shorter than its five-byte header"
-  wrong_data_length | "the length in the header doesn't match the data after it"
-  empty_part        | "a part of a chained command has no data"
-  no_status         | "the SIM's reply doesn't end with two status bytes"
-  sim_spoke_first   | "the SIM sent a message, but the phone must start every exchange"
-  no_reply          | "the SIM didn't reply to this message"
-  unwanted_data     | "the SIM sent more data than the phone asked for"
+  no_direction       | "expected a line that begins with >, < or #"
+  bad_hex            | "expected pairs of hex digits"
+  short_request      | "the phone's message is shorter than its five-byte header"
+  wrong_data_length  | "the length in the header doesn't match the data after it"
+  empty_part         | "a part of a chained command has no data"
+  no_status          | "the SIM's reply doesn't end with two status bytes"
+  sim_spoke_first    | "the SIM sent a message, but the phone must start every exchange"
+  no_reply           | "the SIM didn't reply to this message"
+  unwanted_data      | "the SIM sent more data than the phone asked for"
+
+  // Joining exchanges into commands
+  broken_chain       | "expected the next part of the chained command"
+  early_reply        | "the SIM offered a response before the chained command was complete"
+  rest_not_fetched   | "expected GET RESPONSE, since the SIM has more to send"
+  nothing_to_get     | "GET RESPONSE, but the SIM has nothing more to send"
+  bad_correction     | "a length can only be corrected in an exchange that carries no data"
+  bad_retry          | "expected the same request again, with the corrected length"
+  unfinished_command | "the trace ends in the middle of this command"
 }
 
 pub data Fault { line: Int, problem: Problem }
