@@ -23,6 +23,13 @@ pub table Problem    | message: Str {
   bad_correction     | "a length can only be corrected in an exchange that carries no data"
   bad_retry          | "expected the same request again, with the corrected length"
   unfinished_command | "the trace ends in the middle of this command"
+
+  // Fields
+  bad_length         | "a field's length isn't in a valid form"
+  cut_field          | "a field is longer than the data that holds it"
+  trailing_bytes     | "there is data after the end of the message"
+  repeated_field     | "a field that may appear only once is repeated"
+  too_long           | "the message is longer than the 65,535 bytes that a field can hold"
 }
 
 pub data Fault { line: Int, problem: Problem }
