@@ -30,6 +30,8 @@ pub table Problem    | message: Str {
   trailing_bytes     | "there is data after the end of the message"
   repeated_field     | "a field that may appear only once is repeated"
   too_long           | "the message is longer than the 65,535 bytes that a field can hold"
+  unknown_coding     | "a text's coding isn't 00, 04 or 08"
+  bad_text           | "a text isn't valid in its coding"
 }
 
 pub data Fault { line: Int, problem: Problem }
