@@ -32,6 +32,17 @@ pub table Problem    | message: Str {
   too_long           | "the message is longer than the 65,535 bytes that a field can hold"
   unknown_coding     | "a text's coding isn't 00, 04 or 08"
   bad_text           | "a text isn't valid in its coding"
+
+  // Prompts and responses
+  not_a_prompt       | "FETCH didn't return a prompt"
+  bad_details        | "the command details are missing or malformed"
+  bad_item           | "a menu item has no number"
+  repeated_item      | "two items of the menu have the same number"
+  empty_menu         | "the menu has no items"
+  no_text            | "the text is missing"
+  bad_range          | "the question's range of lengths is missing or malformed"
+  no_outcome         | "the response has no result"
+  bad_item_id        | "the number of the selected item is missing or malformed"
 }
 
 pub data Fault { line: Int, problem: Problem }

@@ -1,0 +1,49 @@
+// What the phone tells the SIM: its response to a prompt, or a selection from the main menu.
+import ./alphabet
+import ./fields { Fields }
+import ./problem { Problem }
+import ./prompt { Details }
+
+const selection_tag: u8 = 0xd3
+
+// The results up to this one all mean that the prompt was carried out.
+const last_success: u8 = 0x0f
+
+// Why a prompt wasn't carried out. `unable` also stands for every result that isn't listed.
+pub table Reason | code: u8 {
+  cancel         | 0x10
+  back           | 0x11
+  timeout        | 0x12
+  help           | 0x13
+  unable         | 0x20
+}
+
+pub data Response { declined: Reason? = none, item_id: u8? = none, text: Text? = none }
+
+fn read_reason(found: Fields) -> Reason? {
+  some([code, ..]) = found.one(:outcome) else fail Problem.no_outcome
+  if code <= last_success { return none }
+  Reason.all.first_where(reason => reason.code == code) else Reason.unable
+}
+
+fn read_item_id(found: Fields) -> u8? {
+  [id] = try found.one(:item_id) else fail Problem.bad_item_id
+  id
+}
+
+// Reads a TERMINAL RESPONSE. The details say which prompt it's for.
+pub fn read(bytes: [u8]) -> (Details, Response) {
+  found = fields.read(bytes)
+  details = prompt.read_details(found)
+  text: Text? = if found.one(:text) is some(value) { alphabet.read_text(value) } else { none }
+  (details, Response { declined: read_reason(found), item_id: read_item_id(found), text })
+}
+
+// Reads an ENVELOPE. Returns none if it's about something other than opening an item.
+pub fn read_selection(bytes: [u8]) -> u8? {
+  envelope = fields.read_outer(bytes)
+  if envelope.tag != selection_tag { return none }
+  found = fields.read(envelope.value)
+  if found.one(:help_request) is not none { return none }
+  read_item_id(found) else fail Problem.bad_item_id
+}

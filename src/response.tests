@@ -1,0 +1,22 @@
+import ./helpers { hex }
+
+test "a response has the prompt's details, a result, and perhaps an item or a text" {
+  expect read(hex("8103052400 82028281 830100 900102"))
+    == (Details { number: 5, kind: 0x24, qualifier: 0 }, Response { item_id: 2 })
+  expect read(hex("8103052300 830104 8D03043530")).1 == Response { text: "50" }
+  expect read(hex("8103052300 830111")).1 == Response { declined: :back }
+  expect read(hex("8103052300 83023A01")).1 == Response { declined: :unable }
+}
+
+test "a malformed response is refused" {
+  expect read(hex("830100")) fails :bad_details
+  expect read(hex("8103052400 8300")) fails :no_outcome
+  expect read(hex("8103052400 830100 90020102")) fails :bad_item_id
+}
+
+test "only a menu selection opens an item" {
+  expect read_selection(hex("D307 82020181 900103")) == 3
+  expect read_selection(hex("D309 82020181 900103 9500")) is none
+  expect read_selection(hex("D603 990104")) is none
+  expect read_selection(hex("D304 82020181")) fails :bad_item_id
+}
