@@ -1,0 +1,100 @@
+// What has been entered at hidden prompts. Nothing here gives an entry back: other modules can only
+// have it masked.
+
+// The mask has one length, so that it doesn't tell the length of what it hides.
+pub const mask = ['*'; 4]
+
+// `sizes` lets a search try one slice for each size, however many entries there are.
+pub type Secrets { entries: Set<List<Char>> = Set(), sizes: List<Size> = [] }
+  claim every entry in @entries { entry.size > 0 and @sizes.has(entry.size) }
+
+pub fn Secrets.new() -> Secrets { Secrets {} }
+
+pub spec fn Secrets.has(self, entry: [Char]) -> Bool { @entries.has(entry) }
+
+pub fn Secrets.add(edit self, entry: Str) {
+  claim entry.char_list().is_empty() or @has(entry.char_list())
+  claim every other: List<Char> {
+    if (old self).has(other) { @has(other) }
+  }
+
+  chars = entry.char_list()
+  if chars.is_empty() { return }
+  @sizes.push_unique(chars.size)
+  @entries.add(chars)
+}
+
+// Returns the size of the longest entry that begins at this position, or 0 if none does.
+fn Secrets.longest_at(self, text: [Char], at: Size) -> Size {
+  require at <= text.size
+
+  claim at + result <= text.size
+  claim result == 0 or @has(text[at..at + result])
+  claim every end in at + result + 1..=text.size { not @has(text[at..end]) }
+
+  var longest: Size = 0
+  for index, size in @sizes {
+    invariant at + longest <= text.size, longest == 0 or @has(text[at..at + longest])
+    invariant every end in at + longest + 1..=text.size {
+      if @has(text[at..end]) { not @sizes[..index].has(end - at) }
+    }
+
+    if longest < size <= text.size - at and @entries.has(text[at..at + size]) { longest = size }
+  }
+
+  longest
+}
+
+// Whether an entry occurs in the text.
+pub spec fn Secrets.occur_in(self, text: [Char]) -> Bool {
+  any start in 0..text.size {
+    any end in start + 1..=text.size { @has(text[start..end]) }
+  }
+}
+
+// Whether the only entries in the text are ones with a star, which may be a part of a mask.
+pub spec fn Secrets.are_absent_from(self, text: [Char]) -> Bool {
+  every start in 0..text.size {
+    every end in start + 1..=text.size {
+      if @has(text[start..end]) {
+        any i in start..end { text[i] == '*' }
+      }
+    }
+  }
+}
+
+// Replaces each run of characters that belong to entries with one mask. Entries may overlap.
+pub fn Secrets.masked(self, text: [Char]) -> List<Char> {
+  claim @are_absent_from(result)
+  claim result == text or @occur_in(text)
+
+  var shown = List<Char>(), hidden_until = 0, is_masking = false
+  spec var plain = 0  // How many characters have been shown since the last mask.
+  for at, char in text {
+    invariant @are_absent_from(shown)
+    invariant 0 <= plain <= at, plain <= shown.size, if is_masking { plain == 0 }
+    invariant shown[shown.size - plain..] == text[at - plain..at]
+    invariant plain == shown.size or shown[shown.size - plain - 1] == '*'
+    invariant every start in at - plain..at {
+      every end in start + 1..=text.size { not @has(text[start..end]) }
+    }
+
+    invariant @occur_in(text) or (shown == text[..at] and hidden_until <= at)
+
+    hidden_until = max(hidden_until, at + @longest_at(text, at))
+    if at >= hidden_until {
+      shown.push(char)
+      spec plain += 1
+      prove every start in shown.size - plain..shown.size {
+        shown[start..shown.size] == text[at + 1 - (shown.size - start)..at + 1]
+      }
+    } else {
+      if not is_masking { shown.extend(mask) }
+      spec plain = 0
+    }
+
+    is_masking = at < hidden_until
+  }
+
+  shown
+}

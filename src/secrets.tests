@@ -1,0 +1,39 @@
+fn masked(text: Str, entries: [Str]) -> Text {
+  var secrets = Secrets(), out = ""
+  for entry in entries { secrets.add(entry) }
+  for char in secrets.masked(text.char_list()) { out.push_char(char) }
+  out
+}
+
+expect masked("PIN 4821, again 4821.", ["4821"]) == "PIN ****, again ****."
+expect masked("ɛyɛ kɔkɔɔ", ["kɔkɔɔ"]) == "ɛyɛ ****"
+expect masked("482", ["4821", ""]) == "482"
+
+test "entries that overlap or hold each other leave no part showing" {
+  expect masked("a123456b", ["1234", "3456"]) == "a****b"
+  expect masked("a123456b", ["123", "123456"]) == "a****b"
+  expect masked("a11111b", ["1111"]) == "a****b"
+}
+
+// With so few letters, entries often occur and overlap.
+type Letter = a | b | c
+
+fn spelled(letters: [Letter]) -> Text { letters.map(letter => letter.name).join("") }
+
+test "masking agrees with marking every occurrence" (
+  letters: List<Letter>,
+  pins: List<List<Letter>>,
+) {
+  text = spelled(letters)
+  entries = pins.map(pin => spelled(pin))
+  var marked = copy text.bytes
+  for entry in entries {
+    for at in 0..text.size {
+      if text[at..].starts_with(entry) { marked[at..at + entry.size].fill('*') }
+    }
+  }
+
+  var expected = copy (marked.utf8() else panic("it's ASCII"))
+  while expected.contains("**") { expected = expected.replace("**", "*") }
+  expect masked(text, entries.map(entry => entry[..])) == expected.replace("*", "****")
+}
