@@ -43,6 +43,15 @@ pub table Problem    | message: Str {
   bad_range          | "the question's range of lengths is missing or malformed"
   no_outcome         | "the response has no result"
   bad_item_id        | "the number of the selected item is missing or malformed"
+
+  // The dialogue
+  prompt_unanswered  | "the SIM's last prompt hasn't been answered"
+  no_prompt          | "there is no prompt to answer"
+  wrong_prompt       | "the response's details aren't those of the open prompt"
+  no_main_menu       | "no main menu has been set up"
+  not_on_menu        | "the selected item isn't on the menu"
+  no_selection       | "the menu was answered without a selection"
+  no_entry           | "the question was answered without an entry"
 }
 
 pub data Fault { line: Int, problem: Problem }

@@ -1,0 +1,125 @@
+// What the phone knows as a dialogue goes on: its main menu, and the prompt that's on its screen.
+import ./problem { Problem }
+import ./prompt { Details, Fetched, Item, Items, Prompt }
+import ./response { Reason, Response }
+import ./secrets { Secrets }
+
+// What the customer did about a prompt.
+pub type Answer = ok | selected(Item) | entered(Text) | entered_hidden | declined(Reason)
+
+pub type Session {
+  pub readonly main_menu: Items = [],
+  pub readonly open: Fetched? = none,
+  pub readonly secrets: Secrets = Secrets(),
+}
+
+pub fn Session.new() -> Session { Session {} }
+
+fn find_item(items: Items, id: u8) -> Item {
+  items.first_where(item => item.id == id) else fail Problem.not_on_menu
+}
+
+fn resolve(shown: Prompt, response: Response) -> Answer {
+  if response.declined is some(reason) { return :declined(reason) }
+  match shown {
+    :menu(menu) => :selected(find_item(menu.items, response.item_id else fail Problem.no_selection))
+    :question(question) => {
+      text = response.text else fail Problem.no_entry
+      if question.is_hidden { :entered_hidden } else { :entered(text) }
+    }
+    :main_menu(_) | :notice(_) | :other(_, _) => :ok
+  }
+}
+
+// The answer to a hidden prompt tells nothing about the entry, not even its length.
+pub proof fn hidden_entries_look_alike(shown: Prompt, response: Response, one: Text, other: Text) {
+  require shown.is_hidden()
+
+  claim resolve(shown, Response { ..response, text: one })
+    == resolve(shown, Response { ..response, text: other })
+}
+
+// The phone has been switched on, and has forgotten its menu. What was secret stays secret.
+pub fn Session.restart(edit self) {
+  claim @main_menu.is_empty(), @open is none, identical(@secrets, old @secrets)
+
+  @main_menu = []
+  @open = none
+}
+
+pub fn Session.show(edit self, take fetched: Fetched) {
+  claim fails == (old @open is not none)
+  claim if succeeds { @open == old fetched }
+  claim @main_menu == old @main_menu, identical(@secrets, old @secrets)
+
+  if @open is not none { fail Problem.prompt_unanswered }
+  @open = fetched
+}
+
+pub fn Session.is_prompt_hidden(self) -> Bool { @open is some(open) and open.prompt.is_hidden() }
+
+// Remembers a hidden entry, so that it's masked elsewhere, and leaves the prompt open.
+pub fn Session.note_entry(edit self, response: Response) {
+  if @is_prompt_hidden() and response.text is some(text) { @secrets.add(text) }
+}
+
+// Answers the open prompt, which closes it.
+pub fn Session.answer(edit self, details: Details, response: Response) -> Answer {
+  // A hidden entry becomes a secret even if its response is faulty, and no secret is forgotten.
+  claim if (old self).is_prompt_hidden() and response.text is some(text) {
+    text.char_list().is_empty() or @secrets.has(text.char_list())
+  }
+
+  claim every entry: List<Char> {
+    if (old @secrets).has(entry) { @secrets.has(entry) }
+  }
+
+  claim if succeeds and result is :entered(_) { not (old self).is_prompt_hidden() }
+
+  // A selection is the item with that number in the open menu, and each such item can be selected.
+  claim if succeeds and result is :selected(item) {
+    old @open is some(open)
+      and open.details == details
+      and open.prompt is :menu(menu)
+      and menu.items.has(item)
+      and response.item_id == item.id
+  }
+
+  claim if old @open is some(open) and open.details == details and open.prompt is :menu(menu) {
+    every item in menu.items {
+      if response.declined is none and response.item_id == item.id {
+        succeeds and result == :selected(item)
+      }
+    }
+  }
+
+  // The main menu changes only when the phone accepts a new one.
+  claim if succeeds
+      and result is :ok
+      and old @open is some(open)
+      and open.prompt is :main_menu(menu) {
+    @main_menu == menu.items
+  } else {
+    @main_menu == old @main_menu
+  }
+
+  claim if succeeds { @open is none }
+
+  @note_entry(response)
+  open = @open else fail Problem.no_prompt
+  if details != open.details { fail Problem.wrong_prompt }
+  answer = resolve(open.prompt, response)
+  if answer is :ok and open.prompt is :main_menu(menu) { @main_menu = menu.items }
+  @open = none
+  answer
+}
+
+// Returns the item that the customer opens from the main menu.
+pub fn Session.open_item(self, id: u8) -> Item {
+  claim succeeds == (@open is none and @main_menu.any(item => item.id == id))
+  claim if succeeds { result.id == id and @main_menu.has(result) }
+
+  if @open is not none { fail Problem.prompt_unanswered }
+  if @main_menu.is_empty() { fail Problem.no_main_menu }
+  find_item(@main_menu, id)
+}
