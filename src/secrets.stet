@@ -2,7 +2,8 @@
 // have it masked.
 
 // The mask has one length, so that it doesn't tell the length of what it hides.
-pub const mask = ['*'; 4]
+pub const mask: Str = "****"
+const mask_chars: List<Char> = mask.char_list()
 
 // `sizes` lets a search try one slice for each size, however many entries there are.
 pub type Secrets { entries: Set<List<Char>> = Set(), sizes: List<Size> = [] }
@@ -89,7 +90,7 @@ pub fn Secrets.masked(self, text: [Char]) -> List<Char> {
         shown[start..shown.size] == text[at + 1 - (shown.size - start)..at + 1]
       }
     } else {
-      if not is_masking { shown.extend(mask) }
+      if not is_masking { shown.extend(mask_chars) }
       spec plain = 0
     }
 

@@ -1,0 +1,100 @@
+// The dialogue that a trace decodes to, and how it's printed.
+import ./exchange { Instruction }
+import ./prompt { Item, Menu, Prompt, Question }
+import ./secrets { Secrets }
+import ./session { Answer }
+import ./trace { Lines }
+
+pub type Event =
+  | started
+  | shown(Prompt)
+  | answered(Answer)
+  | opened(Item)
+  | command(Lines, Instruction?)  // Each command gives this first, whatever else it gives.
+  | refused(Lines, Instruction?, status: u16)
+  | skipped(Lines)
+
+// Other statuses aren't printed, since a reply that was cut short may end in a PIN and not a
+// status.
+table refusal_text(status: u16) -> Str {
+  0x6700 => "67 00, wrong length"
+  0x6982 => "69 82, security status not satisfied"
+  0x6985 => "69 85, conditions of use not satisfied"
+  0x6a80 => "6A 80, wrong data"
+  0x6b00 => "6B 00, wrong parameters"
+  0x6d00 => "6D 00, unknown instruction"
+  0x6e00 => "6E 00, unknown class"
+  0x6f00 => "6F 00, technical problem"
+  0x9300 => "93 00, busy"
+  else   => "an unlisted status"
+}
+
+// Every text from the trace has to be printed through this. It masks before it escapes, since an
+// entry wouldn't be recognized afterward.
+fn quoted(text: Str, known: Secrets) -> Text {
+  var out = "\""
+  for char in known.masked(text.char_list()) {
+    match char {
+      '"' | '\\' => out.add("\\{char}")
+      '\n' => out.add("\\n")
+      _ if char.is_unsafe_to_print() => out.add("\\u\{{Int(char).hex(1)}}")
+      else => out.push_char(char)
+    }
+  }
+
+  out + "\""
+}
+
+fn item_text(item: Item, known: Secrets) -> Text { "{item.id} {quoted(item.label, known)}" }
+
+fn menu_text(menu: Menu, known: Secrets) -> Text {
+  var out = quoted(menu.title, known)
+  for item in menu.items { out.add("\n         {item_text(item, known)}") }
+  out
+}
+
+fn question_text(question: Question, known: Secrets) -> Text {
+  hidden = if question.is_hidden { " hidden" } else { "" }
+  digits = if question.is_digits_only { " digits" } else { "" }
+  "{quoted(question.text, known)}{hidden}{digits} {question.min_length}-{question.max_length}"
+}
+
+fn prompt_text(shown: Prompt, known: Secrets) -> Text {
+  match shown {
+    :main_menu(menu) => "main-menu {menu_text(menu, known)}"
+    :menu(menu) => "menu {menu_text(menu, known)}"
+    :notice(text) => "show {quoted(text, known)}"
+    :question(question) => "ask {question_text(question, known)}"
+    :other(kind, title) => "command {Int(kind).hex(2).upper_ascii()} {quoted(title, known)}"
+  }
+}
+
+fn answer_text(answer: Answer, known: Secrets) -> Text {
+  match answer {
+    :ok => "ok"
+    :selected(item) => "select {item_text(item, known)}"
+    :entered(text) => "enter {quoted(text, known)}"
+    :entered_hidden => "enter {secrets.mask}"
+    :declined(reason) => reason.name
+  }
+}
+
+fn title_of(instruction: Instruction?) -> Str {
+  if instruction is some(known) { known.title } else { "an unknown command" }
+}
+
+fn place(lines: Lines) -> Text { "# lines {lines.first}-{lines.last}" }
+
+// What isn't a part of the dialogue is printed as a comment, so that the output is also a script.
+pub fn Event.text(self, known: Secrets) -> Text {
+  match self {
+    :started => "Phone: start"
+    :shown(shown) => "SIM:   {prompt_text(shown, known)}"
+    :answered(answer) => "Phone: {answer_text(answer, known)}"
+    :opened(item) => "Phone: open {item_text(item, known)}"
+    :command(lines, instruction) => "{place(lines)}: {title_of(instruction)}"
+    :refused(lines, instruction, status) =>
+      "{place(lines)}: the SIM refused {title_of(instruction)} ({refusal_text(status)})"
+    :skipped(lines) => "{place(lines)}: skipped a command that isn't a part of the dialogue"
+  }
+}
