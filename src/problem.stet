@@ -52,6 +52,9 @@ pub table Problem    | message: Str {
   not_on_menu        | "the selected item isn't on the menu"
   no_selection       | "the menu was answered without a selection"
   no_entry           | "the question was answered without an entry"
+  nothing_pending    | "FETCH, but the SIM hasn't said that a prompt is pending"
+  never_fetched      | "the SIM said that a prompt is pending, and the trace ends without it"
+  unreadable_entry   | "the SIM refused a hidden entry that can't be read, and so can't be masked"
 }
 
 pub data Fault { line: Int, problem: Problem }

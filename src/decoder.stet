@@ -1,0 +1,104 @@
+// Turns a trace into its dialogue.
+import ./dialogue { Event }
+import ./exchange { Exchange, Instruction }
+import ./joiner { Command, Joiner }
+import ./problem { Fault, Problem }
+import ./prompt
+import ./response
+import ./secrets { Secrets }
+import ./session { Session }
+import ./trace { Lines }
+
+type Decoder {
+  joiner: Joiner = Joiner(),
+  session: Session = Session(),
+  events: List<Event> = [],
+  first_line: Int = 0,        // Where the latest command began.
+  pending_line: Int? = none,  // Where the SIM announced a prompt that hasn't been fetched yet.
+}
+
+// The SIM carried out this command.
+fn Decoder.accept(edit self, instruction: Instruction?, command: Command, lines: Lines) {
+  match instruction {
+    some(:terminal_profile) => {
+      @session.restart()
+      @pending_line = none
+      @events.push(:started)
+    }
+    some(:fetch) => {
+      if @pending_line.take() is none { fail Problem.nothing_pending }
+      fetched = prompt.read(command.received)
+      @session.show(fetched)
+      @events.push(:shown(fetched.prompt))
+    }
+    some(:terminal_response) => {
+      (details, given) = response.read(command.sent)
+      answer = @session.answer(details, given)
+      @events.push(:answered(answer))
+    }
+    some(:envelope) => {
+      id = response.read_selection(command.sent)
+      @events.push(
+        if id is some(opened) { :opened(@session.open_item(opened)) } else { :skipped(lines) }
+      )
+    }
+    some(:status) => {}
+    some(:get_response) | none => @events.push(:skipped(lines))
+  }
+
+  if command.ending is :prompt_pending { @pending_line = lines.last }
+}
+
+// A refused command has no effect. But the SIM has seen an entry in it, and might repeat it.
+fn Decoder.refuse(edit self, instruction: Instruction?, command: Command) {
+  if instruction == Instruction.terminal_response and @session.is_prompt_hidden() {
+    (_, given) = response.read(command.sent) catch _ { fail Problem.unreadable_entry }
+    @session.note_entry(given)
+  }
+}
+
+fn Decoder.apply(edit self, command: Command, lines: Lines) {
+  instruction = Instruction.all.first_where(known => known.code == command.instruction)
+  @events.push(:command(lines, instruction))
+  if command.ending is :refused(status) {
+    @events.push(:refused(lines, instruction, status))
+    @refuse(instruction, command)
+  } else {
+    @accept(instruction, command, lines)
+  }
+}
+
+fn Decoder.add(edit self, pair: Exchange, at: Lines) {
+  if @joiner.is_between_commands() { @first_line = at.first }
+  joined = @joiner.add(pair) catch problem { fail Fault { line: at.first, problem } }
+  command = joined else return
+  @apply(command, Lines { first: @first_line, last: at.last }) catch problem {
+    fail Fault { line: @first_line, problem }
+  }
+}
+
+fn Decoder.read(edit self, text: [u8]) {
+  trace.each_exchange(text, (pair, at) => @add(pair, at))
+  if not @joiner.is_between_commands() {
+    fail Fault { line: @first_line, problem: :unfinished_command }
+  }
+
+  if @pending_line is some(line) { fail Fault { line, problem: :never_fetched } }
+}
+
+// The dialogue as far as the trace's first fault. The events aren't masked yet, so they're private.
+pub type Decoded { events: List<Event>, secrets: Secrets, pub readonly fault: Fault? }
+
+// Nothing is printed until the whole trace is read, since a text may hold an entry that comes
+// later.
+pub fn decode(text: [u8]) -> Decoded {
+  var decoder = Decoder {}, fault: Fault? = none
+  decoder.read(text) catch found { fault = found }
+  Decoded { events: take decoder.events, secrets: decoder.session.secrets, fault }
+}
+
+pub fn Decoded.print<E>(self, lists_commands: Bool, add: fn(Str) fails E) {
+  for event in @events {
+    if lists_commands or event is not :command(_, _) { add("{event.text(@secrets)}\n") }
+  }
+}
