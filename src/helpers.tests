@@ -1,3 +1,13 @@
 import codec
+import ./decoder
 
 pub fn hex(text: Str) -> List<u8> { codec.from_hex(text.replace(" ", "")) else panic("bad hex") }
+
+// All that decoding a trace prints, with its fault on the last line.
+pub fn decoded(trace: [u8]) -> Text {
+  found = decoder.decode(trace)
+  var out = ""
+  found.print(false, text => out.add(text))
+  if found.fault is some(fault) { out.add(fault.describe()) }
+  out
+}

@@ -1,0 +1,96 @@
+import codec
+import ./helpers { decoded, hex }
+
+fn sized(bytes: Str) -> Text { "{hex(bytes).size.hex(2)} {bytes}" }
+
+// The phone polls, learns of this prompt, and fetches it. That takes four lines.
+fn fetching(fields: Str) -> Text {
+  "> 80F2000000\n< 9100\n> 8012000000\n< D0 {sized(fields)} 9000\n"
+}
+
+fn responding(fields: Str, status: Str = "9000") -> Text {
+  "> 80140000 {sized(fields)}\n< {status}\n"
+}
+
+fn showing(text: Str) -> Text {
+  fetching("8103012100 8D {sized("04 {codec.hex(text)}")}") + responding("8103012100 830100")
+}
+
+const ask_pin = fetching("8103022304 8D040450494E 91020404")
+const pin = "8103022304 830100 8D050434383231"
+const asked = "SIM:   ask \"PIN\" hidden digits 4-4\n"
+const entered = "Phone: enter ****\n"
+const shown = "SIM:   show \"is ****\"\nPhone: ok\n"
+
+fn fault_of(trace: Str) -> Fault? { decode(trace).fault }
+
+test "an entry is masked in text that comes before it, and after a restart" {
+  expect decoded(showing("is 4821") + ask_pin + responding(pin)) == shown + asked + entered
+  expect decoded(ask_pin + responding(pin) + "> 8010000001FF\n< 9000\n" + showing("is 4821"))
+    == asked + entered + "Phone: start\n" + shown
+}
+
+test "an entry is masked when the SIM repeats it in another coding" {
+  ucs2_pin = "8103022304 830100 8D0908 0034 0038 0032 0031"
+  expect decoded(ask_pin + responding(ucs2_pin) + showing("is 4821")) == asked + entered + shown
+}
+
+test "a refused entry is masked too, and its prompt stays open" {
+  go_back = responding("8103022304 830111")
+  expect decoded(ask_pin + responding(pin, "9300") + go_back + showing("is 4821"))
+    == asked + "# lines 5-6: the SIM refused TERMINAL RESPONSE (93 00, busy)\nPhone: back\n" + shown
+}
+
+test "nothing is printed after a hidden entry that can't be read" {
+  cut = "8103022304 830100 8D060434383231"
+  expect decoded(ask_pin + responding(cut) + showing("is 4821"))
+    == asked + "line 5: a field is longer than the data that holds it"
+  expect fault_of(ask_pin + responding(cut, "6700") + showing("is 4821"))
+    == Fault { line: 5, problem: :unreadable_entry }
+}
+
+test "an entry for a hidden prompt isn't taken as the answer to a visible one" {
+  expect decoded(fetching("8103022300 8D02043F 91020009") + responding(pin))
+    == "SIM:   ask \"?\" digits 0-9\nline 5: the response's details aren't those of the open prompt"
+}
+
+test "an entry in a response with the wrong details is still masked" {
+  output = decoded(showing("is 4821") + ask_pin + responding(pin.replace("810302", "810309")))
+  expect output.starts_with(shown + asked + "line 11: ")
+}
+
+test "the data of other commands, such as VERIFY PIN, is never printed" {
+  expect decoded("> 0020000104 34383231\n< 9000")
+    == "# lines 1-2: skipped a command that isn't a part of the dialogue\n"
+}
+
+test "a prompt is fetched once it's pending, and not otherwise" {
+  fetch = "> 8012000009\n< D007 8103012100 8D00 9000\n"
+  pending = "> 80F2000000\n< 9109\n"
+  expect fault_of(fetch) == Fault { line: 1, problem: :nothing_pending }
+  expect fault_of(pending) == Fault { line: 2, problem: :never_fetched }
+  expect fault_of(pending + pending + fetch) is none
+  expect fault_of(pending + "> 8012000009\n< 6F00\n" + fetch) is none
+  expect fault_of(pending + fetch + fetch) == Fault { line: 5, problem: :nothing_pending }
+  expect fault_of(pending + fetch + pending + fetch)
+    == Fault { line: 7, problem: :prompt_unanswered }
+}
+
+test "a trace can't end in the middle of a command" {
+  expect fault_of("# cut\n> 9014000001 81\n< 9000\n> 9014000001 03\n< 9000")
+    == Fault { line: 2, problem: :unfinished_command }
+}
+
+const change_pin: [u8] = embed "../examples/change-pin.trace"
+
+test "the PIN doesn't show if any one line is lost, repeated or cut short" {
+  lines = (change_pin.utf8() else panic("it's text")).lines()
+  for at, line in lines {
+    var changes: List<Text> = ["{line}\n{line}"]
+    for size in 0..line.size { changes.push(line[..size]) }
+    for change in changes {
+      output = decoded("{lines[..at].join("\n")}\n{change}\n{lines[at + 1..].join("\n")}")
+      expect not ["48", "82", "34 38", "32 31", "3438"].any(part => output.contains(part))
+    }
+  }
+}
