@@ -78,3 +78,25 @@ pub fn Request.data(self) -> [u8] {
     :sends(part) | :sends_part(part) => part
   }
 }
+
+pub fn Request.bytes(self) -> List<u8> {
+  (flags, length): (u8, u8) = match @body {
+    :asks(wanted) => (0, wanted)
+    :sends(part) => (0, u8(part.size))
+    :sends_part(part) => (chaining_bit, u8(part.size))
+  }
+
+  concat([[@header.class | flags, @header.instruction, @header.p1, @header.p2, length], @data()])
+}
+
+pub fn Reply.bytes(self) -> List<u8> {
+  status: [u8; 2] = match @status {
+    :done => [0x90, 0]
+    :prompt_pending(count) => [0x91, count]
+    :more(count) => [0x61, count]
+    :wrong_length(count) => [0x6c, count]
+    :refused(code) => code.be_bytes()
+  }
+
+  concat([@data, status])
+}

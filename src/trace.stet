@@ -50,3 +50,14 @@ pub fn each_exchange(trace: [u8], handle: fn(Exchange, Lines) fails Fault) {
 
   if unanswered is some((_, line)) { fail Fault { line, problem: :no_reply } }
 }
+
+fn write_message(edit out: Text, direction: Str, bytes: [u8]) {
+  out.add(direction)
+  for byte in bytes { out.add(" {Int(byte).hex(2).upper_ascii()}") }
+  out.add("\n")
+}
+
+pub fn write(edit out: Text, pair: Exchange) {
+  write_message(edit out, ">", pair.request.bytes())
+  write_message(edit out, "<", pair.reply.bytes())
+}
