@@ -19,6 +19,13 @@ pub table Tag  | code: u8 {
   length_range | 0x11
 }
 
+pub table Device | code: u8 {
+  keypad         | 0x01
+  display        | 0x02
+  sim            | 0x81
+  phone          | 0x82
+}
+
 pub data Field { tag: u8, value: [u8] }
 
 pub fn write(edit out: List<u8>, tag: u8, value: [u8]) {
@@ -40,6 +47,10 @@ pub fn write(edit out: List<u8>, tag: u8, value: [u8]) {
 
 pub fn Tag.write(self, edit out: List<u8>, value: [u8]) {
   write(edit out, @code | required_bit, value)
+}
+
+pub fn write_devices(edit out: List<u8>, source: Device, destination: Device) {
+  Tag.devices.write(edit out, [source.code, destination.code])
 }
 
 // Returns the field at the start of the bytes, and what follows it.

@@ -1,6 +1,6 @@
 // What the SIM asks the phone to do, as FETCH returns it.
 import ./alphabet
-import ./fields { Fields }
+import ./fields { Fields, Tag }
 import ./problem { Problem }
 
 const prompt_tag: u8 = 0xd0
@@ -8,6 +8,9 @@ const prompt_tag: u8 = 0xd0
 // The bits of a question's qualifier.
 const any_characters_bit: u8 = 0x01
 const hidden_bit: u8 = 0x04
+
+// In a notice's qualifier, this keeps it on the screen until the customer clears it.
+const wait_for_customer_bit: u8 = 0x80
 
 pub table Kind | code: u8 {
   notice       | 0x21
@@ -110,4 +113,52 @@ pub fn read(bytes: [u8]) -> Fetched {
   }
 
   Fetched { details, prompt }
+}
+
+pub fn Details.write(self, edit out: List<u8>) {
+  Tag.details.write(edit out, [@number, @kind, @qualifier])
+}
+
+// The details with which the SIM sends this prompt.
+pub fn Prompt.details(self, number: u8) -> Details {
+  (kind, qualifier): (u8, u8) = match self {
+    :main_menu(_) => (Kind.main_menu.code, 0)
+    :menu(_) => (Kind.menu.code, 0)
+    :notice(_) => (Kind.notice.code, wait_for_customer_bit)
+    :question(question) => (Kind.question.code, question.qualifier())
+    :other(other, _) => (other, 0)
+  }
+
+  Details { number, kind, qualifier }
+}
+
+fn Question.qualifier(self) -> u8 {
+  hidden: u8 = if @is_hidden { hidden_bit } else { 0 }
+  if @is_digits_only { hidden } else { hidden | any_characters_bit }
+}
+
+fn Menu.write(self, edit out: List<u8>) {
+  Tag.title.write(edit out, alphabet.write_label(@title))
+  if @items.is_empty() { Tag.item.write(edit out, []) }
+  for item in @items {
+    Tag.item.write(edit out, concat([[item.id], alphabet.write_label(item.label)]))
+  }
+}
+
+pub fn Fetched.bytes(self) -> List<u8> {
+  var inner = List<u8>(), out = List<u8>()
+  @details.write(edit inner)
+  fields.write_devices(edit inner, :sim, if @prompt is :notice(_) { :display } else { :phone })
+  match @prompt {
+    :main_menu(menu) | :menu(menu) => menu.write(edit inner)
+    :notice(text) => Tag.text.write(edit inner, alphabet.write_text(text))
+    :question(question) => {
+      Tag.text.write(edit inner, alphabet.write_text(question.text))
+      Tag.length_range.write(edit inner, [question.min_length, question.max_length])
+    }
+    :other(_, title) => Tag.title.write(edit inner, alphabet.write_label(title))
+  }
+
+  fields.write(edit out, prompt_tag, inner)
+  out
 }

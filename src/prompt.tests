@@ -43,3 +43,15 @@ test "a malformed prompt is refused" {
   expect prompt_of("8103012400 8F020141 8F00") fails :bad_item
   expect prompt_of("8103012400 8F020141 8F020142") fails :repeated_item
 }
+
+test "any prompt reads back as it was written" (prompt: Prompt, number: u8) {
+  fetched = Fetched { details: prompt.details(number), prompt }
+  expect read(fetched.bytes()) == fetched
+}
+
+test "the longest notice that fits, and one that doesn't" {
+  details = Prompt.notice("").details(1)
+  longest = Fetched { details, prompt: :notice("a".repeat(65_521)) }
+  expect read(longest.bytes()) == longest
+  expect Fetched { details, prompt: :notice("a".repeat(65_522)) }.bytes() fails :too_long
+}

@@ -1,12 +1,13 @@
 // What the phone tells the SIM: its response to a prompt, or a selection from the main menu.
 import ./alphabet
-import ./fields { Fields }
+import ./fields { Fields, Tag }
 import ./problem { Problem }
 import ./prompt { Details }
 
 const selection_tag: u8 = 0xd3
 
-// The results up to this one all mean that the prompt was carried out.
+// The results in this range all mean that the prompt was carried out.
+const success: u8 = 0x00
 const last_success: u8 = 0x0f
 
 // Why a prompt wasn't carried out. `unable` also stands for every result that isn't listed.
@@ -46,4 +47,22 @@ pub fn read_selection(bytes: [u8]) -> u8? {
   found = fields.read(envelope.value)
   if found.one(:help_request) is not none { return none }
   read_item_id(found) else fail Problem.bad_item_id
+}
+
+pub fn write(details: Details, response: Response) -> List<u8> {
+  var out = List<u8>()
+  details.write(edit out)
+  fields.write_devices(edit out, :phone, :sim)
+  Tag.outcome.write(edit out, [response.declined?.code else success])
+  if response.item_id is some(id) { Tag.item_id.write(edit out, [id]) }
+  if response.text is some(text) { Tag.text.write(edit out, alphabet.write_text(text)) }
+  out
+}
+
+pub fn write_selection(id: u8) -> List<u8> {
+  var inner = List<u8>(), out = List<u8>()
+  fields.write_devices(edit inner, :keypad, :sim)
+  Tag.item_id.write(edit inner, [id])
+  fields.write(edit out, selection_tag, inner)
+  out
 }

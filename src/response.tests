@@ -20,3 +20,8 @@ test "only a menu selection opens an item" {
   expect read_selection(hex("D603 990104")) is none
   expect read_selection(hex("D304 82020181")) fails :bad_item_id
 }
+
+test "any response reads back as it was written" (details: Details, response: Response, id: u8) {
+  expect read(write(details, response)) == (details, response)
+  expect read_selection(write_selection(id)) == id
+}
