@@ -55,6 +55,18 @@ pub table Problem    | message: Str {
   nothing_pending    | "FETCH, but the SIM hasn't said that a prompt is pending"
   never_fetched      | "the SIM said that a prompt is pending, and the trace ends without it"
   unreadable_entry   | "the SIM refused a hidden entry that can't be read, and so can't be masked"
+
+  // Scripts
+  not_utf8           | "the line isn't UTF-8"
+  bad_quotes         | "a quoted text isn't closed, or has an unknown escape"
+  no_speaker         | "expected SIM:, Phone: or a numbered menu item"
+  bad_sim_step       | "expected main-menu, menu, show, ask or command, and then its arguments"
+  bad_phone_step     | "expected start, open, select, enter, ok, back, cancel, timeout, help or unable, and then its arguments"
+  bad_number         | "expected a number from 0 to 255"
+  bad_question       | "expected [hidden] [digits] MIN-MAX after the question"
+  bad_kind           | "expected two hex digits for a command, other than 21, 23, 24 or 25"
+  stray_item         | "an item has to follow its menu"
+  masked_entry       | "this entry is masked, so write the real one in quotes"
 }
 
 pub data Fault { line: Int, problem: Problem }

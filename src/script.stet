@@ -1,0 +1,147 @@
+// Reads a scripted dialogue, which is written the way that a decoded one is printed.
+import codec
+import scan { Scanner }
+import ./problem { Fault, Problem }
+import ./prompt { Item, Menu, OtherKind, Prompt, Question }
+import ./response { Reason }
+import ./secrets
+
+// The label is optional. It lets a script say which item it expects that number to be.
+pub data Choice { id: u8, label: Text? }
+
+pub type Action = ok | select(Choice) | enter(Text) | decline(Reason)
+pub type Step = start | show(Prompt) | answer(Action) | open(Choice)
+pub data Line { number: Int, step: Step }
+
+type Token = word(Str) | quoted(Text)
+
+const blanks = ascii_set(" \t\r")
+const word_ends = ascii_set(" \t\r\"#")
+const text_stops = ascii_set("\"\\")
+
+// Reads what follows a backslash.
+fn read_escape(edit scanner: Scanner) -> Char? {
+  if scanner.eat("n") { return '\n' }
+  if scanner.eat("\"") { return '"' }
+  if scanner.eat("\\") { return '\\' }
+  if not scanner.eat("u\{") { return none }
+  code = try scanner.eat_until('}').parse_digits(16)
+  if not scanner.eat("}") { return none }
+  Char.of(try u32.of(code))
+}
+
+// Reads what follows an opening quote.
+fn read_quoted(edit scanner: Scanner) -> Text {
+  var text = ""
+  loop {
+    text.add(scanner.eat_until_one_of(text_stops))
+    if scanner.eat("\"") { return text }
+    if not scanner.eat("\\") { fail Problem.bad_quotes }
+    text.push_char(read_escape(edit scanner) else fail Problem.bad_quotes)
+  }
+}
+
+fn read_tokens(line: Str) -> List<Token> {
+  var scanner = scan.new(line), tokens = List<Token>()
+  loop {
+    scanner.skip_while(blanks)
+    if scanner.is_at_end() or scanner.eat("#") { return tokens }
+    if scanner.eat("\"") {
+      tokens.push(:quoted(read_quoted(edit scanner)))
+    } else {
+      tokens.push(:word(scanner.eat_until_one_of(word_ends)))
+    }
+  }
+}
+
+fn read_number(word: Str) -> u8 {
+  number = word.parse_digits(10) else fail Problem.bad_number
+  u8.of(number) else fail Problem.bad_number
+}
+
+fn read_question(text: Str, options: [Token]) -> Question {
+  (is_hidden, is_digits_only, range) = match options {
+    [:word(range)] => (false, false, range)
+    [:word("digits"), :word(range)] => (false, true, range)
+    [:word("hidden"), :word(range)] => (true, false, range)
+    [:word("hidden"), :word("digits"), :word(range)] => (true, true, range)
+    else => fail Problem.bad_question
+  }
+
+  (low, some(high)) = range.cut('-') else fail Problem.bad_question
+  Question {
+    text,
+    is_hidden,
+    is_digits_only,
+    min_length: read_number(low),
+    max_length: read_number(high),
+  }
+}
+
+fn read_kind(word: Str) -> OtherKind {
+  some([code]) = codec.from_hex(word) else fail Problem.bad_kind
+  OtherKind.of(code) else fail Problem.bad_kind
+}
+
+// A menu starts out empty, and the lines after it add its items.
+fn read_prompt(tokens: [Token]) -> Prompt {
+  match tokens {
+    [:word("main-menu"), :quoted(title)] => :main_menu(Menu { title, items: [] })
+    [:word("menu"), :quoted(title)] => :menu(Menu { title, items: [] })
+    [:word("show"), :quoted(text)] => :notice(text)
+    [:word("ask"), :quoted(text), ..] => :question(read_question(text, tokens[2..]))
+    [:word("command"), :word(kind), :quoted(title)] => :other(read_kind(kind), title)
+    else => fail Problem.bad_sim_step
+  }
+}
+
+fn read_choice(tokens: [Token]) -> Choice {
+  match tokens {
+    [:word(id)] => Choice { id: read_number(id), label: none }
+    [:word(id), :quoted(label)] => Choice { id: read_number(id), label }
+    else => fail Problem.bad_phone_step
+  }
+}
+
+fn read_phone_step(tokens: [Token]) -> Step {
+  match tokens {
+    [:word("start")] => :start
+    [:word("open"), ..] => :open(read_choice(tokens[1..]))
+    [:word("select"), ..] => :answer(:select(read_choice(tokens[1..])))
+    [:word("enter"), :quoted(text)] => :answer(:enter(text))
+    [:word("enter"), :word(word)] if word == secrets.mask => fail Problem.masked_entry
+    [:word("ok")] => :answer(:ok)
+    [:word(word)] => :answer(:decline(Reason.from_name(word) else fail Problem.bad_phone_step))
+    else => fail Problem.bad_phone_step
+  }
+}
+
+fn add_item(edit lines: List<Line>, item: Item) {
+  edit last = lines.last() else fail Problem.stray_item
+  :show(:main_menu(menu) | :menu(menu)) = edit last.step else fail Problem.stray_item
+  if menu.items.any(earlier => earlier.id == item.id) { fail Problem.repeated_item }
+  menu.items.push(item)
+}
+
+fn add_line(edit lines: List<Line>, number: Int, content: [u8]) {
+  tokens = read_tokens(content.utf8() else fail Problem.not_utf8)
+  match tokens {
+    [] => {}
+    [:word("SIM:"), ..] => lines.push(Line { number, step: :show(read_prompt(tokens[1..])) })
+    [:word("Phone:"), ..] => lines.push(Line { number, step: read_phone_step(tokens[1..]) })
+    [:word(id), :quoted(label)] => add_item(edit lines, Item { id: read_number(id), label })
+    else => fail Problem.no_speaker
+  }
+}
+
+pub fn read(script: [u8]) -> List<Line> {
+  text = script.strip_prefix("\u{feff}") else script
+  var lines = List<Line>()
+  for index, content in text.split('\n').list() {
+    add_line(edit lines, index + 1, content) catch problem {
+      fail Fault { line: index + 1, problem }
+    }
+  }
+
+  lines
+}
