@@ -6,30 +6,45 @@ import cli
 import io
 import system
 import ./decoder
+import ./encoder
 import ./problem { Fault }
+import ./splitter { Buffer }
+import ./trace
 
-// Decodes a trace of a phone and a test SIM into wallet menus.
+// Decodes a trace of a phone and a test SIM into wallet menus, or encodes a script as a trace.
 type Command =
-  | decode(trace: cli.FileOrDash?, DecodeOptions)  // print the dialogue in a trace
+  | decode(trace: cli.FileOrDash?, DecodeOptions)   // print the dialogue in a trace
+  | encode(script: cli.FileOrDash?, EncodeOptions)  // print a trace for a scripted dialogue
 
 data DecodeOptions {
   commands: Bool,  // also list each joined command, with its lines
 }
 
+data EncodeOptions {
+  buffer: Buffer = 255,  // the most data bytes in one message, from 1 to 255
+}
+
 Command is cli.Cli
+EncodeOptions is cli.Cli { buffer as "--buffer BYTES" }
 DecodeOptions is cli.Cli
 
 fn read_input(file: cli.FileOrDash?) -> List<u8> { io.reader_or_stdin(file?.path()).read_all() }
 
-fn decode(trace: [u8], options: DecodeOptions) {
-  decoded = decoder.decode(trace)
+fn decode(input: [u8], options: DecodeOptions) {
+  decoded = decoder.decode(input)
   io.with_stdout(add => decoded.print(options.commands, text => add(text)))
   if decoded.fault is some(fault) { fail fault }
 }
 
+fn encode(input: [u8], options: EncodeOptions) {
+  turns = encoder.encode(input)
+  io.with_stdout(add => for turn in turns { add(trace.write(turn.exchanges(options.buffer))) })
+}
+
 fn run(command: Command) {
   match command {
-    :decode(trace, options) => decode(read_input(trace), options)
+    :decode(file, options) => decode(read_input(file), options)
+    :encode(file, options) => encode(read_input(file), options)
   }
 }
 

@@ -3,6 +3,8 @@ import server/scenarios { CommandResult, run_command, start_command }
 
 const change_pin: [u8] = embed "../examples/change-pin.trace"
 
+const send_money: [u8] = embed "../examples/send-money.script"
+
 const change_pin_dialogue = """
   Phone: start
   SIM:   main-menu "Sika"
@@ -65,11 +67,32 @@ test "a fault comes after the dialogue so far, and exits with 1" with scenarios 
   })
 }
 
+test "an encoded script decodes to itself, with its PIN masked" with scenarios {
+  with_tool(() => {
+    encoded = run_command("encode {each("", "--buffer 1", "--buffer 16")}", input: send_money)
+    expect encoded.exit_code == 0
+    script = send_money.utf8_lossy()
+    expected =
+      script.trim_prefix("# A customer sends money to a friend.\n").replace(`"4821"`, "****")
+    expect run_command("decode", input: encoded.stdout) == CommandResult { stdout: expected }
+  })
+}
+
+test "a faulty script prints no trace, and its error doesn't quote it" with scenarios {
+  with_tool(() => {
+    expect run_command("encode", input: "SIM: ask \"PIN\" hidden 4-4\nPhone: enter \"4821")
+      == CommandResult {
+        exit_code: 1,
+        stderr: "simmenu: line 2: a quoted text isn't closed, or has an unknown escape\n",
+      }
+  })
+}
+
 test "a file that can't be read, or a wrong command line, exits with 2" with scenarios {
   with_tool(() => {
     expect run_command("decode x")
       == CommandResult { exit_code: 2, stderr: "simmenu: \"x\": no such file or folder\n" }
-    expect run_command("").exit_code == 2
+    expect run_command(each("", "encode --buffer 0", "encode --buffer 256")).exit_code == 2
     expect run_command("--help").stdout.contains("usage")
   })
 }

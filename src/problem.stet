@@ -67,6 +67,8 @@ pub table Problem    | message: Str {
   bad_kind           | "expected two hex digits for a command, other than 21, 23, 24 or 25"
   stray_item         | "an item has to follow its menu"
   masked_entry       | "this entry is masked, so write the real one in quotes"
+  wrong_action       | "this doesn't fit the open prompt: select is for a menu, and enter for a question"
+  wrong_label        | "the item with that number has another label"
 }
 
 pub data Fault { line: Int, problem: Problem }

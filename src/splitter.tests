@@ -1,15 +1,9 @@
 import ./joiner { Command, Joiner }
 import ./trace
 
-fn written(exchanges: [Exchange]) -> Text {
-  var out = ""
-  for pair in exchanges { trace.write(edit out, pair) }
-  out
-}
-
 fn joined(exchanges: [Exchange]) -> List<Command> {
   var joiner = Joiner(), found = List<Command>()
-  trace.each_exchange(written(exchanges), (pair, _) => {
+  trace.each_exchange(trace.write(exchanges), (pair, _) => {
     if (joiner.add(pair) catch _ { panic("it broke the protocol") }) is some(whole) {
       found.push(whole)
     }
@@ -19,14 +13,14 @@ fn joined(exchanges: [Exchange]) -> List<Command> {
 }
 
 test "a long command goes in a chain" {
-  expect written(send(:envelope, [0xa, 0xb, 0xc], :prompt_pending(9), 2))
+  expect trace.write(send(:envelope, [0xa, 0xb, 0xc], :prompt_pending(9), 2))
     == "> 90 C2 00 00 02 0A 0B\n< 90 00\n> 80 C2 00 00 01 0C\n< 91 09\n"
-  expect written(send(:envelope, [0xa, 0xb], :done, 2)) == "> 80 C2 00 00 02 0A 0B\n< 90 00\n"
-  expect written(send(:status, [], :done, 2)) == "> 80 F2 00 00 00\n< 90 00\n"
+  expect trace.write(send(:envelope, [0xa, 0xb], :done, 2)) == "> 80 C2 00 00 02 0A 0B\n< 90 00\n"
+  expect trace.write(send(:status, [], :done, 2)) == "> 80 F2 00 00 00\n< 90 00\n"
 }
 
 test "a long prompt is fetched in parts" {
-  expect written(fetch([0xa, 0xb, 0xc], 2))
+  expect trace.write(fetch([0xa, 0xb, 0xc], 2))
     == "> 80 12 00 00 02\n< 0A 0B 61 01\n> 00 C0 00 00 01\n< 0C 90 00\n"
   expect fetch(List.filled(511, u8(0)), 255).map(pair => pair.reply.status)
     == [:more(0), :more(1), :done]

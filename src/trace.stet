@@ -57,7 +57,12 @@ fn write_message(edit out: Text, direction: Str, bytes: [u8]) {
   out.add("\n")
 }
 
-pub fn write(edit out: Text, pair: Exchange) {
-  write_message(edit out, ">", pair.request.bytes())
-  write_message(edit out, "<", pair.reply.bytes())
+pub fn write(exchanges: [Exchange]) -> Text {
+  var out = ""
+  for pair in exchanges {
+    write_message(edit out, ">", pair.request.bytes())
+    write_message(edit out, "<", pair.reply.bytes())
+  }
+
+  out
 }

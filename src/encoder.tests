@@ -1,0 +1,41 @@
+import ./trace
+
+fn encoded(script: Str, buffer: Buffer = 255) -> Text {
+  trace.write(encode(script).flat_map(turn => turn.exchanges(buffer)))
+}
+
+test "the phone polls for a script's first prompt, and both sides keep to the buffer" {
+  expect encoded("SIM: show \"Hi\"\nPhone: ok", 10).lines() == [
+    "> 80 F2 00 00 00",
+    "< 91 10",
+    "> 80 12 00 00 0A",
+    "< D0 0E 81 03 01 21 80 82 02 81 61 06",
+    "> 00 C0 00 00 06",
+    "< 02 8D 03 04 48 69 90 00",
+    "> 90 14 00 00 0A 81 03 01 21 80 82 02 82 81 83",
+    "< 90 00",
+    "> 80 14 00 00 02 01 00",
+    "< 90 00",
+  ]
+}
+
+test "prompts are numbered from 1 to 254, and then from 1 again" {
+  turns = encode("SIM: show \"\"\nPhone: ok\n".repeat(256))
+  expect turns[253..].map(turn => turn.data[2]) == [253, 254, 1, 2]
+}
+
+test "a script has to be a dialogue that could happen" {
+  menu = "SIM: menu \"\"\n1 \"Send\"\n"
+  expect encoded("Phone: ok") fails Fault { line: 1, problem: :no_prompt }
+  expect encoded("Phone: open 1") fails Fault { line: 1, problem: :no_main_menu }
+  expect encoded(menu + menu) fails Fault { line: 3, problem: :prompt_unanswered }
+  expect encoded(menu + "Phone: ok") fails Fault { line: 3, problem: :no_selection }
+  expect encoded(menu + "Phone: select 2") fails Fault { line: 3, problem: :not_on_menu }
+  expect encoded(menu + `Phone: select 1 "Pay"`) fails Fault { line: 3, problem: :wrong_label }
+  expect encoded(menu + `Phone: enter "1"`) fails Fault { line: 3, problem: :wrong_action }
+  expect encoded("SIM: show \"\"\nPhone: select 1") fails Fault { line: 2, problem: :wrong_action }
+  expect encoded("SIM: main-menu \"\"\n1 \"Send\"\nPhone: ok\nPhone: open 1 \"Pay\"") fails Fault {
+    line: 4,
+    problem: :wrong_label,
+  }
+}
