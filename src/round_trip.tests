@@ -1,0 +1,140 @@
+// Generated visits to a wallet, each encoded, given wrong lengths to retry, and decoded again. What
+// to expect is written out here, without the program's printer, masking or session.
+import ./encoder
+import ./exchange { Exchange, Reply, Request }
+import ./helpers { decoded }
+import ./splitter { Buffer }
+import ./trace
+
+// Each is written as it is between quotes.
+table Wording | text: Text {
+  empty       | ""
+  plain       | "Send money"
+  twi         | "Yɛda wo ase, GH₵5"
+  extended    | "[€] # @"
+  escaped     | `a\"b\\c\n\u{1b}`
+  long        | "Terms apply. ".repeat(25)
+}
+
+// None of these occurs in a wording.
+table Pin | text: Str {
+  short   | "4821"
+  longer  | "482193"
+  letters | "kɔkɔɔ"
+}
+
+type Slot = Int where 0 <= it < 3
+type Screen { labels: [Wording; 3], first_id: Slot }
+
+type Visit =
+  | restart
+  | set_up(Screen, is_accepted: Bool)
+  | open(Slot)
+  | choose(Screen, Slot?)
+  | ask(Wording, entry: Wording)
+  | ask_pin(Pin, is_repeated: Bool)
+
+type Model { script: Text = "", expected: Text = "", main_menu: Screen? = none }
+
+// The numbers run downward, so that an item's number isn't its position.
+fn Screen.item(self, slot: Slot) -> Text { "{@first_id + 2 - slot} \"{@labels[slot].text}\"" }
+
+fn Model.say(edit self, line: Str) { @say_masked(line, line) }
+
+fn Model.say_masked(edit self, scripted: Str, printed: Str) {
+  @script.add("{scripted}\n")
+  @expected.add("{printed}\n")
+}
+
+fn Model.list(edit self, keyword: Str, screen: Screen) {
+  @say("SIM:   {keyword} \"Sika\"")
+  for slot in 0..3 { @say("         {screen.item(slot)}") }
+}
+
+fn Model.visit(edit self, visit: Visit) {
+  match visit {
+    :restart => {
+      @say("Phone: start")
+      @main_menu = none
+    }
+    :set_up(screen, is_accepted) => {
+      @list("main-menu", screen)
+      @say(if is_accepted { "Phone: ok" } else { "Phone: unable" })
+      if is_accepted { @main_menu = screen }
+    }
+    :open(slot) => if @main_menu is some(screen) { @say("Phone: open {screen.item(slot)}") }
+    :choose(screen, choice) => {
+      @list("menu", screen)
+      @say(if choice is some(slot) { "Phone: select {screen.item(slot)}" } else { "Phone: back" })
+    }
+    :ask(question, entry) => {
+      @say("SIM:   ask \"{question.text}\" 0-255")
+      @say("Phone: enter \"{entry.text}\"")
+    }
+    :ask_pin(pin, is_repeated) => {
+      @say("SIM:   ask \"PIN\" hidden 4-6")
+      @say_masked("Phone: enter \"{pin.text}\"", "Phone: enter ****")
+      if is_repeated {
+        @say_masked("SIM:   show \"₵ PIN {pin.text}.\"", "SIM:   show \"₵ PIN ****.\"")
+        @say("Phone: ok")
+      }
+    }
+  }
+}
+
+// Before some of its requests for data, the phone first asks for a wrong length.
+fn with_retries(exchanges: [Exchange], mistakes: [u8?]) -> List<Exchange> {
+  var out = List<Exchange>(), left = copy mistakes
+  for pair in exchanges {
+    if pair.request.body is :asks(length) and left.pop() is some(some(wrong)) {
+      out.push(Exchange {
+        request: Request { ..pair.request, body: :asks(wrong) },
+        reply: Reply { data: [], status: :wrong_length(length) },
+      })
+    }
+
+    out.push(pair)
+  }
+
+  out
+}
+
+test "a script decodes to its dialogue, whatever the buffer and the retries" (
+  visits: List<Visit>,
+  buffer: Buffer,
+  mistakes: List<u8?>,
+) {
+  var model = Model {}
+  for visit in visits { model.visit(visit) }
+  exchanges = encoder.encode(model.script).flat_map(turn => turn.exchanges(buffer))
+  expect decoded(trace.write(with_retries(exchanges, mistakes))) == model.expected
+}
+
+// A trace of a change of PIN, with the byte at one position changed.
+fn damaged_change(pin: Str, buffer: Buffer, position: Size, flipped_bits: u8) -> Text? {
+  script = "SIM: ask \"PIN\" hidden 4-4\nPhone: enter \"{pin}\"\nSIM: show \"Done\"\nPhone: ok"
+  text = trace.write(encoder.encode(script).flat_map(turn => turn.exchanges(buffer)))
+  var lines = text.lines().map(line => line.words().list().map(word => copy word)), seen = 0
+  for edit words in lines {
+    for edit word in words[1..] {
+      byte = u8(word.parse_digits(16) else panic("it's hex"))
+      if seen == position { word = Int(byte ^ flipped_bits).hex(2) }
+      seen += 1
+    }
+  }
+
+  if position >= seen { return none }
+  lines.map(words => words.join(" ")).join("\n")
+}
+
+test "a flipped bit anywhere in a trace doesn't bring out the PIN" {
+  buffer: Buffer = each(3, 255)
+  flipped_bits: u8 = 1 << each(0..8)
+  var position = 0
+  while damaged_change("7777", buffer, position, flipped_bits) is some(text) {
+    expect not decoded(text).contains("77")
+    position += 1
+  }
+
+  expect position > 100
+}

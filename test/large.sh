@@ -1,0 +1,35 @@
+#!/bin/sh
+# Runs long traces and the largest messages through the built program, $PROGRAM.
+set -eu
+
+# Encodes the file `script` for a buffer, and compares its decoding with the file `expected`.
+round_trip() {
+  "$PROGRAM" encode --buffer "$1" script > trace
+  "$PROGRAM" decode trace > dialogue
+  cmp expected dialogue
+}
+
+# 50,000 customers, each with another PIN, which the SIM repeats.
+awk 'BEGIN {
+  for (pin = 100000; pin < 150000; pin++) {
+    print "SIM:   menu \"Sika\"\n         1 \"Send money\"\n         2 \"My PIN\""
+    print "Phone: select 2 \"My PIN\""
+    print "SIM:   ask \"New PIN\" hidden digits 4-6\nPhone: enter \"" pin "\""
+    print "SIM:   show \"Your PIN is " pin "\"\nPhone: ok"
+  }
+}' > script
+sed -e 's/enter ".*"/enter ****/' -e 's/is [0-9]*"/is ****"/' script > expected
+round_trip 32
+
+# A menu with every item number, and the longest notice, a byte at a time.
+awk 'BEGIN {
+  for (i = 0; i < 240; i++) label = label "x"
+  print "SIM:   menu \"Full\""
+  for (id = 0; id < 256; id++) print "         " id " \"" label "\""
+  print "Phone: select 255 \"" label "\""
+  printf "SIM:   show \""
+  for (i = 0; i < 65521; i++) printf "y"
+  print "\"\nPhone: ok"
+}' > script
+cp script expected
+round_trip 1
