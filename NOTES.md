@@ -19,3 +19,23 @@
    and never crashes the program.
 5. No encoded message carries more data than the phone's buffer holds.
 6. An encoded script decodes to the same dialogue, whatever the size of the buffer.
+
+## Other rules
+- Messages have no checksum. If damage changes an entry and leaves the trace valid, the entry is
+  still masked at its prompt, but the SIM's repeat of the true one isn't recognized.
+- An entry is masked even if the SIM refused it or the customer went back. An empty one prints as
+  `****` too. Numbers that aren't text, such as those of items and lines, aren't masked.
+- A refused command has no effect, so its prompt stays pending or open. Only well-known refusal
+  statuses are printed, since a reply that was cut short may end in a PIN.
+- Commands outside the dialogue, such as VERIFY PIN, are skipped with a comment. Their data is never
+  printed, and nor is the data that the SIM returns to anything but FETCH.
+- The counts in `61 XX` and `91 XX` are hints, and a reply may be shorter than was asked for. A lost
+  part shows up as a field whose length doesn't fit.
+- A response has to repeat the open prompt's number, type and qualifier.
+- A trace may end with a prompt unanswered, but not in the middle of a command or with a prompt
+  still to fetch. Restarting the phone drops its main menu and any prompt.
+- Two items of one menu can't have the same number.
+- An entry isn't checked against its question's length or `digits`, so that a script can try a wrong
+  one, and no message tells a PIN's length.
+- A script that begins with a prompt is encoded with a STATUS poll first. `encode` writes no retries.
+- A prompt or an entry has to fit in one field, of 65,535 bytes.

@@ -21,7 +21,7 @@ data DecodeOptions {
 }
 
 data EncodeOptions {
-  buffer: Buffer = 255,  // the most data bytes in one message, from 1 to 255
+  buffer: Buffer = 255,  // the most data bytes in one message
 }
 
 Command is cli.Cli
