@@ -35,7 +35,6 @@ fn Secrets.longest_at(self, text: [Char], at: Size) -> Size {
 
   var longest: Size = 0
   for index, size in @sizes {
-    invariant at + longest <= text.size, longest == 0 or @has(text[at..at + longest])
     invariant every end in at + longest + 1..=text.size {
       if @has(text[at..end]) { not @sizes[..index].has(end - at) }
     }
@@ -72,8 +71,10 @@ pub fn Secrets.masked(self, text: [Char]) -> List<Char> {
   var shown = List<Char>(), hidden_until = 0, is_masking = false
   spec var plain = 0  // How many characters have been shown since the last mask.
   for at, char in text {
-    invariant @are_absent_from(shown)
     invariant 0 <= plain <= at, plain <= shown.size, if is_masking { plain == 0 }
+
+    // What follows the last mask is a copy of text in which no entry begins. So showing one more
+    // character can't complete an entry, unless that entry reaches back into the mask.
     invariant shown[shown.size - plain..] == text[at - plain..at]
     invariant plain == shown.size or shown[shown.size - plain - 1] == '*'
     invariant every start in at - plain..at {
