@@ -54,7 +54,7 @@ begins a comment. Texts may have `\"`, `\\`, `\n` and `\u{20b5}` in them.
 The protocol is a subset of the SIM Toolkit's. Each line is one message in hex, after `>` for the
 phone or `<` for the SIM, and `#` begins a comment. The phone sends a class, an instruction, two
 parameters, a length and any data. With no data, the length is the most that it wants back, and 00
-means 256. Bit 10 of the class says that another part of the command follows. The SIM replies with
+means 256. Bit 0x10 of the class says that another part of the command follows. The SIM replies with
 any data, and then a status:
 
 | Status | The phone then |
@@ -73,7 +73,7 @@ plain list. The top bit of these tags is ignored, and other fields are skipped.
 
 | Tag | Value |
 |-|-|
-| 01 | The prompt's number, type and qualifier. The types are 21 `show`, 23 `ask`, 24 `menu` and 25 `main-menu`. For `ask`, bit 04 of the qualifier hides the entry, and bit 01 allows more than digits |
+| 01 | The prompt's number, type and qualifier. The types are 21 `show`, 23 `ask`, 24 `menu` and 25 `main-menu`. For `ask`, bit 0x04 of the qualifier hides the entry, and bit 0x01 allows more than digits |
 | 03 | The result: 00 to 0F for success, 10 `cancel`, 11 `back`, 12 `timeout`, 13 `help`, or else `unable` |
 | 05 | A title, in the GSM alphabet, or in UCS-2 after a byte 80 |
 | 0D | A text, after its coding: 00 for packed GSM, 04 for GSM or 08 for UCS-2 |
@@ -99,5 +99,6 @@ plain list. The top bit of these tags is ignored, and other fields are skipped.
 **Only tested**
 - That every printed text goes through the masking, that overlapping entries leave no part showing,
   and that damaged traces don't bring out a PIN. Error messages are fixed sentences with a line number.
+- That the decoder hands each joined command to the proved rules, and remembers a refused entry.
 - Reading and writing traces, scripts, alphabets, prompts and responses, and reporting each fault.
 - That a script decodes to its own dialogue, whatever the buffer and the retries.
