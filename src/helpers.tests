@@ -4,10 +4,10 @@ import ./decoder
 pub fn hex(text: Str) -> List<u8> { codec.from_hex(text.replace(" ", "")) else panic("bad hex") }
 
 // All that decoding a trace prints, with its fault on the last line.
-pub fn decoded(trace: [u8]) -> Text {
+pub fn decoded(trace: [u8], lists_commands: Bool = false) -> Text {
   found = decoder.decode(trace)
   var out = ""
-  found.print(false, text => out.add(text))
+  found.print(lists_commands, text => out.add(text))
   if found.fault is some(fault) { out.add(fault.describe()) }
   out
 }
