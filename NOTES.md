@@ -7,8 +7,9 @@
   output" at its word, so it masks a hidden entry in every text of the trace, earlier or later. If
   the PIN is 2000, then "GHS 2000" prints as "GHS ****", and a reader who knows the amount can work
   out the PIN. A PIN that the SIM has reworded, as in "20 00", isn't recognized.
-- **Should decoding go on after a fault?** It stops, since past a damaged message it can't know
-  which entries were hidden. So text before the fault is masked only for the entries read so far.
+- **Should a faulty trace still show its texts?** Decoding stops at a fault, since past it the
+  program can't know which entries were hidden. An earlier text may hold one of those, so every text
+  is masked whole. That keeps rule 1, but makes a fault harder to look into.
 
 ## Rules that must always hold
 1. What I enter at a hidden prompt never shows in decoded output or in an error message, even if
@@ -33,7 +34,8 @@
   part shows up as a field whose length doesn't fit.
 - A response has to repeat the open prompt's number, type and qualifier.
 - A trace may end with a prompt unanswered, but not in the middle of a command or with a prompt
-  still to fetch. Restarting the phone drops its main menu and any prompt.
+  still to fetch. That last fault leaves the texts showing, since every command has been read.
+- Restarting the phone drops its main menu and any prompt, whether it's open or still to fetch.
 - Two items of one menu can't have the same number.
 - An entry isn't checked against its question's length or `digits`, so that a script can try a wrong
   one, and no message tells a PIN's length.

@@ -31,6 +31,9 @@ The first example prints:
 - The exit code is 1 for a fault in the input, and 2 for a wrong command line or a failed read or
   write. A fault is reported by its line, and never quotes the input. `decode` prints the dialogue
   up to the fault, and `encode` prints nothing.
+- If a fault stops `decode`, **every text is printed as `"****"`**, since one of them may hold an
+  entry that wasn't reached. To read them anyway, decode just the lines before the faulty command,
+  as in `head -n 21 FILE | out/simmenu decode`. That masks only the entries in those lines.
 
 ## Scripts
 A script is written as a decoded dialogue is printed, with the real entry in place of `****`. `#`

@@ -1,7 +1,7 @@
 // Generated conversations that the encoder would never write: any command may be refused, polls and
 // other commands come in between, and texts are in every coding. The model follows README.md and
 // NOTES.md, and says exactly what `decode --commands` prints.
-import ./helpers { decoded, hex }
+import ./helpers { decoded, hex, withheld }
 import ./problem { Fault, Problem }
 import ./wire { Coding, Framing, Wire, field }
 
@@ -232,10 +232,12 @@ fn Model.printed(self) -> Text {
   var pieces = @unmasked.split('"').map(piece => copy piece)
   for at in 1..pieces.size by 2 {
     for pin in @pins { pieces[at] = pieces[at].replace(pin, "****") }
+    if @fault is not none { pieces[at] = "****" }
   }
 
+  notice = if @fault is not none and pieces.size > 1 { withheld } else { "" }
   fault = @fault else @pending_line.map(line => Fault { line, problem: :never_fetched })
-  pieces.join("\"") + (fault?.describe() else "")
+  pieces.join("\"") + notice + (fault?.describe() else "")
 }
 
 fn Model.decoded(self) -> Text { decoded(@wire.lines().join("\n"), lists_commands: true) }

@@ -82,18 +82,25 @@ fn Decoder.read(edit self, text: [u8]) {
   if not @joiner.is_between_commands() {
     fail Fault { line: @first_line, problem: :unfinished_command }
   }
-
-  if @pending_line is some(line) { fail Fault { line, problem: :never_fetched } }
 }
 
 // The dialogue as far as the trace's first fault. The events aren't masked yet, so they're private.
 pub type Decoded { events: List<Event>, secrets: Secrets, pub readonly fault: Fault? }
 
+// A text that has been read may hold an entry that hasn't, so none of them can be shown.
+fn Decoder.stopped_by(take self, fault: Fault) -> Decoded {
+  var events = take @events, known = @session.secrets
+  known.mark_incomplete()
+  if events.any(event => event is :shown(_)) { events.push(:texts_withheld) }
+  Decoded { events, secrets: known, fault }
+}
+
 // Nothing is printed until the whole trace is read, since a text may hold an entry that comes
 // later.
 pub fn decode(text: [u8]) -> Decoded {
-  var decoder = Decoder {}, fault: Fault? = none
-  decoder.read(text) catch found { fault = found }
+  var decoder = Decoder {}
+  decoder.read(text) catch found { return decoder.stopped_by(found) }
+  fault = decoder.pending_line.map(line => Fault { line, problem: :never_fetched })
   Decoded { events: take decoder.events, secrets: decoder.session.secrets, fault }
 }
 

@@ -1,5 +1,5 @@
 import codec
-import ./helpers { decoded, hex }
+import ./helpers { decoded, hex, withheld }
 
 fn sized(bytes: Str) -> Text { "{hex(bytes).size.hex(2)} {bytes}" }
 
@@ -19,8 +19,10 @@ fn showing(text: Str) -> Text {
 const ask_pin = fetching("8103022304 8D040450494E 91020404")
 const pin = "8103022304 830100 8D050434383231"
 const asked = "SIM:   ask \"PIN\" hidden digits 4-4\n"
+const asked_unread = "SIM:   ask \"****\" hidden digits 4-4\n"
 const entered = "Phone: enter ****\n"
 const shown = "SIM:   show \"is ****\"\nPhone: ok\n"
+const shown_unread = "SIM:   show \"****\"\nPhone: ok\n"
 
 fn fault_of(trace: Str) -> Fault? { decode(trace).fault }
 
@@ -44,19 +46,32 @@ test "a refused entry is masked too, and its prompt stays open" {
 test "nothing is printed after a hidden entry that can't be read" {
   cut = "8103022304 830100 8D060434383231"
   expect decoded(ask_pin + responding(cut) + showing("is 4821"))
-    == asked + "line 5: a field is longer than the data that holds it"
+    == asked_unread + withheld + "line 5: a field is longer than the data that holds it"
   expect fault_of(ask_pin + responding(cut, "6700") + showing("is 4821"))
     == Fault { line: 5, problem: :unreadable_entry }
 }
 
 test "an entry for a hidden prompt isn't taken as the answer to a visible one" {
   expect decoded(fetching("8103022300 8D02043F 91020009") + responding(pin))
-    == "SIM:   ask \"?\" digits 0-9\nline 5: the response's details aren't those of the open prompt"
+    == "SIM:   ask \"****\" digits 0-9\n{withheld}line 5: the response's details aren't those of the open prompt"
 }
 
 test "an entry in a response with the wrong details is still masked" {
   output = decoded(showing("is 4821") + ask_pin + responding(pin.replace("810302", "810309")))
-  expect output.starts_with(shown + asked + "line 11: ")
+  expect output.starts_with(shown_unread + asked_unread + withheld + "line 11: ")
+}
+
+test "a text before a fault doesn't show an entry that comes after the fault" {
+  expect decoded(showing("is 4821") + "?\n" + ask_pin + responding(pin))
+    == shown_unread + withheld + "line 7: expected a line that begins with >, < or #"
+}
+
+test "texts are shown if every command was read, though a prompt was never fetched" {
+  expect decoded(showing("is 4821") + ask_pin + responding(pin, "9109"))
+    == shown
+      + asked
+      + entered
+      + "line 12: the SIM said that a prompt is pending, and the trace ends without it"
 }
 
 test "the data of other commands, such as VERIFY PIN, is never printed" {

@@ -13,6 +13,7 @@ pub type Event =
   | command(Lines, Instruction?)  // Each command gives this first, whatever else it gives.
   | refused(Lines, Instruction?, status: u16)
   | skipped(Lines)
+  | texts_withheld
 
 // Other statuses aren't printed, since a reply that was cut short may end in a PIN and not a
 // status.
@@ -96,5 +97,6 @@ pub fn Event.text(self, known: Secrets) -> Text {
     :refused(lines, instruction, status) =>
       "{place(lines)}: the SIM refused {title_of(instruction)} ({refusal_text(status)})"
     :skipped(lines) => "{place(lines)}: skipped a command that isn't a part of the dialogue"
+    :texts_withheld => "# every text is masked, since a hidden entry may be in the unread part"
   }
 }

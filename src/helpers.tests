@@ -3,6 +3,8 @@ import ./decoder
 
 pub fn hex(text: Str) -> List<u8> { codec.from_hex(text.replace(" ", "")) else panic("bad hex") }
 
+pub const withheld = "# every text is masked, since a hidden entry may be in the unread part\n"
+
 // All that decoding a trace prints, with its fault on the last line.
 pub fn decoded(trace: [u8], lists_commands: Bool = false) -> Text {
   found = decoder.decode(trace)

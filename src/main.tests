@@ -23,6 +23,25 @@ const change_pin_dialogue = """
 
   """
 
+const change_pin_outline = """
+  Phone: start
+  SIM:   main-menu "****"
+           1 "****"
+           2 "****"
+  Phone: ok
+  Phone: open 2 "****"
+  SIM:   menu "****"
+           1 "****"
+           2 "****"
+  Phone: select 2 "****"
+  SIM:   ask "****" hidden digits 4-6
+  Phone: enter ****
+  SIM:   show "****"
+  Phone: ok
+  # every text is masked, since a hidden entry may be in the unread part
+
+  """
+
 fn with_tool(scene: fn()) {
   scenarios.run(main, autostart: false, () => {
     scenarios.write_file("pin.trace", change_pin)
@@ -57,11 +76,11 @@ test "--commands lists a command once, however many exchanges it took" with scen
   })
 }
 
-test "a fault comes after the dialogue so far, and exits with 1" with scenarios {
+test "a fault comes after the dialogue so far, without its texts, and exits with 1" with scenarios {
   with_tool(() => {
     expect run_command("decode", input: concat([change_pin, "< 91 0B"])) == CommandResult {
       exit_code: 1,
-      stdout: change_pin_dialogue,
+      stdout: change_pin_outline,
       stderr: "simmenu: line 34: the SIM sent a message, but the phone must start every exchange\n",
     }
   })

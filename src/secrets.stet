@@ -6,7 +6,11 @@ pub const mask: Str = "****"
 const mask_chars: List<Char> = mask.char_list()
 
 // `sizes` lets a search try one slice for each size, however many entries there are.
-pub type Secrets { entries: Set<List<Char>> = Set(), sizes: List<Size> = [] }
+pub type Secrets {
+  entries: Set<List<Char>> = Set(),
+  sizes: List<Size> = [],
+  pub readonly is_incomplete: Bool = false,
+}
   claim every entry in @entries { entry.size > 0 and @sizes.has(entry.size) }
 
 pub fn Secrets.new() -> Secrets { Secrets {} }
@@ -24,6 +28,9 @@ pub fn Secrets.add(edit self, entry: Str) {
   @sizes.push_unique(chars.size)
   @entries.add(chars)
 }
+
+// Some entries may be unknown, so from now on every text is masked whole.
+pub fn Secrets.mark_incomplete(edit self) { @is_incomplete = true }
 
 // Returns the size of the longest entry that begins at this position, or 0 if none does.
 fn Secrets.longest_at(self, text: [Char], at: Size) -> Size {
@@ -66,8 +73,9 @@ pub spec fn Secrets.are_absent_from(self, text: [Char]) -> Bool {
 // Replaces each run of characters that belong to entries with one mask. Entries may overlap.
 pub fn Secrets.masked(self, text: [Char]) -> List<Char> {
   claim @are_absent_from(result)
-  claim result == text or @occur_in(text)
+  claim if @is_incomplete { result == mask_chars } else { result == text or @occur_in(text) }
 
+  if @is_incomplete { return mask_chars }
   var shown = List<Char>(), hidden_until = 0, is_masking = false
   spec var plain = 0  // How many characters have been shown since the last mask.
   for at, char in text {
