@@ -22,8 +22,10 @@
 6. An encoded script decodes to the same dialogue, whatever the size of the buffer.
 
 ## Other rules
-- Messages have no checksum. If damage changes an entry and leaves the trace valid, the entry is
-  still masked at its prompt, but the SIM's repeat of the true one isn't recognized.
+- Messages have no checksum. If damage changes or removes an entry and leaves the trace valid, the
+  true one isn't recognized in other texts. Nor is one whose copy in a text is what was damaged.
+- An entry is hidden if either the open prompt or its response's details say so, whichever command
+  carries that response.
 - An entry is masked even if the SIM refused it or the customer went back. An empty one prints as
   `****` too. Numbers that aren't text, such as those of items and lines, aren't masked.
 - A refused command has no effect, so its prompt stays pending or open. Only well-known refusal

@@ -1,4 +1,5 @@
 // Damages a trace in which the SIM shows a PIN both before it's entered and afterward.
+import ./decoder
 import ./helpers { decoded, hex }
 import ./wire { Coding, Framing, Wire, field }
 
@@ -14,31 +15,54 @@ fn Wire.notice(edit self, coding: Coding, status: u16, framing: Framing) {
   @send(0x14, hex("8103012100 830100"), status, framing)
 }
 
+// A byte's message, and its position there.
+type Place = (Int, Int)
+
+type Conversation { wire: Wire, entry_field: List<Place> }
+
+// Where the last bytes of data that the phone has sent are.
+fn Wire.last_sent(self, count: Size) -> List<Place> {
+  var places = List<Place>()
+  for at, (direction, bytes) in @messages {
+    if direction == '>' {
+      for position in 5..bytes.size { places.push((at, position)) }
+    }
+  }
+
+  copy places.last_items(count)
+}
+
 // If the SIM refuses the entry, the phone restarts.
-fn conversation(coding: Coding, part_size: wire.PartSize, is_refused: Bool) -> Wire {
+fn conversation(coding: Coding, part_size: wire.PartSize, is_refused: Bool) -> Conversation {
   framing = Framing { part_size }
   var out = Wire()
   out.send(0x10, [0xff], 0x9100, framing)
   out.notice(coding, 0x9100, framing)
   out.prompt(hex("8103022304 8D02043F 91020404"), framing)
-  entry = hex("8103022304 830100") + wire.text_field(pin, coding)
-  out.send(0x14, entry, if is_refused { 0x6a80 } else { 0x9100 }, framing)
+  entry = wire.text_field(pin, coding)
+  out.send(
+    0x14,
+    hex("8103022304 830100") + entry,
+    if is_refused { 0x6a80 } else { 0x9100 },
+    framing,
+  )
+  entry_field = out.last_sent(entry.size)
   if is_refused { out.send(0x10, [0xff], 0x9100, framing) }
   out.notice(coding, 0x9000, framing)
-  out
+  Conversation { wire: out, entry_field }
 }
 
-fn each_conversation() -> Wire {
+fn each_conversation() -> Conversation {
   conversation(each(Coding.all), each(7, 255), each(false, true))
 }
 
 test "without damage, the PIN is masked both times" {
-  output = decoded(each_conversation().lines().join("\n"))
+  output = decoded(each_conversation().wire.lines().join("\n"))
   expect output.count("show \"Use ****\"") == 2 and output.ends_with("Phone: ok\n")
 }
 
 test "the PIN doesn't show if a line is lost, repeated, cut short or given the wrong direction" {
-  lines = each_conversation().lines()
+  lines = each_conversation().wire.lines()
   for at, line in lines {
     var changes: List<Text> = ["{line}\n{line}", ">{line[1..]}", "<{line[1..]}"]
     for size in 0..line.size { changes.push(line[..size]) }
@@ -46,5 +70,29 @@ test "the PIN doesn't show if a line is lost, repeated, cut short or given the w
       trace = "{lines[..at].join("\n")}\n{change}\n{lines[at + 1..].join("\n")}"
       expect not decoded(trace, lists_commands: true).contains("77")
     }
+  }
+}
+
+// Messages have no checksum. So a flip in the entry's own field may give a valid trace of someone
+// who entered something else, and no program could know to mask the PIN in that.
+test "a flipped bit doesn't bring out the PIN, unless it makes a valid trace with another entry" {
+  set_time_limit(120s)
+  Conversation { wire: whole, entry_field } = each_conversation()
+  var lines = whole.lines()
+  for at, (direction, bytes) in whole.messages {
+    for position in 0..bytes.size {
+      for bit in 0..8 {
+        var flipped = copy bytes
+        flipped[position] ^= 1 << bit
+        lines[at] = wire.line_of(direction, flipped)
+        trace = lines.join("\n")
+        output = decoded(trace, lists_commands: true)
+        expect not output.contains("enter \"")
+        if entry_field.has((at, position)) and decoder.decode(trace).fault is none { continue }
+        expect not output.contains(pin)
+      }
+    }
+
+    lines[at] = wire.line_of(direction, bytes)
   }
 }

@@ -49,12 +49,18 @@ fn Decoder.accept(edit self, instruction: Instruction?, command: Command, lines:
   if command.ending is :prompt_pending { @pending_line = lines.last }
 }
 
-// A refused command has no effect. But the SIM has seen an entry in it, and might repeat it.
-fn Decoder.refuse(edit self, instruction: Instruction?, command: Command) {
-  if instruction == Instruction.terminal_response and @session.is_prompt_hidden() {
-    (_, given) = response.read(command.sent) catch _ { fail Problem.unreadable_entry }
-    @session.note_entry(given)
+// A command that answers no prompt may still hold an entry that the SIM has seen and might repeat:
+// it may be a response that was refused, or one whose instruction is damaged.
+fn Decoder.look_for_entry(edit self, instruction: Instruction?, sent: [u8]) {
+  (details, given) = response.read(sent) catch _ {
+    if instruction == Instruction.terminal_response and @session.is_prompt_hidden() {
+      fail Problem.unreadable_entry
+    }
+
+    return
   }
+
+  @session.note_entry(details, given)
 }
 
 fn Decoder.apply(edit self, command: Command, lines: Lines) {
@@ -62,8 +68,9 @@ fn Decoder.apply(edit self, command: Command, lines: Lines) {
   @events.push(:command(lines, instruction))
   if command.ending is :refused(status) {
     @events.push(:refused(lines, instruction, status))
-    @refuse(instruction, command)
+    @look_for_entry(instruction, command.sent)
   } else {
+    if instruction != Instruction.terminal_response { @look_for_entry(instruction, command.sent) }
     @accept(instruction, command, lines)
   }
 }

@@ -61,6 +61,19 @@ test "an entry in a response with the wrong details is still masked" {
   expect output.starts_with(shown_unread + asked_unread + withheld + "line 11: ")
 }
 
+test "an entry is masked if damage makes its response look like a restart" {
+  restart = responding(pin).replace("> 8014", "> 8010")
+  expect decoded(ask_pin + restart + showing("is 4821")) == asked + "Phone: start\n" + shown
+}
+
+test "a refused entry is masked if only its prompt, or only its response, says that it's hidden" {
+  refusal = "# lines 11-12: the SIM refused TERMINAL RESPONSE (93 00, busy)\n"
+  expect decoded(showing("is 4821") + ask_pin + responding(pin.replace("2304", "2300"), "9300"))
+    == shown + asked + refusal
+  expect decoded(showing("is 4821") + ask_pin.replace("2304", "2300") + responding(pin, "9300"))
+    == shown + asked.replace(" hidden", "") + refusal
+}
+
 test "a text before a fault doesn't show an entry that comes after the fault" {
   expect decoded(showing("is 4821") + "?\n" + ask_pin + responding(pin))
     == shown_unread + withheld + "line 7: expected a line that begins with >, < or #"

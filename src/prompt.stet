@@ -53,6 +53,10 @@ pub data Fetched { details: Details, prompt: Prompt }
 
 pub fn Prompt.is_hidden(self) -> Bool { self is :question(question) and question.is_hidden }
 
+pub fn Details.is_hidden(self) -> Bool {
+  @kind == Kind.question.code and (@qualifier & hidden_bit) != 0
+}
+
 pub fn read_details(found: Fields) -> Details {
   some([number, kind, qualifier]) = found.one(:details) else fail Problem.bad_details
   Details { number, kind, qualifier }

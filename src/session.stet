@@ -58,9 +58,11 @@ pub fn Session.show(edit self, take fetched: Fetched) {
 
 pub fn Session.is_prompt_hidden(self) -> Bool { @open is some(open) and open.prompt.is_hidden() }
 
-// Remembers a hidden entry, so that it's masked elsewhere, and leaves the prompt open.
-pub fn Session.note_entry(edit self, response: Response) {
-  if @is_prompt_hidden() and response.text is some(text) { @secrets.add(text) }
+// Remembers a hidden entry, so that it's masked elsewhere, and leaves the prompt open. Either the
+// prompt or the response may have been damaged, so it's enough that one of them says it's hidden.
+pub fn Session.note_entry(edit self, details: Details, response: Response) {
+  is_hidden = @is_prompt_hidden() or details.is_hidden()
+  if is_hidden and response.text is some(text) { @secrets.add(text) }
 }
 
 // Answers the open prompt, which closes it.
@@ -105,7 +107,7 @@ pub fn Session.answer(edit self, details: Details, response: Response) -> Answer
 
   claim if succeeds { @open is none }
 
-  @note_entry(response)
+  @note_entry(details, response)
   open = @open else fail Problem.no_prompt
   if details != open.details { fail Problem.wrong_prompt }
   answer = resolve(open.prompt, response)
