@@ -63,7 +63,46 @@ fn Decoder.look_for_entry(edit self, instruction: Instruction?, sent: [u8]) {
   @session.note_entry(details, given)
 }
 
+// The claims give instructions by their codes in README.md, and not by the program's table.
 fn Decoder.apply(edit self, command: Command, lines: Lines) {
+  spec is_refused = command.ending is :refused(_)
+  spec announced = if command.ending is :prompt_pending { some(lines.last) } else { none }
+
+  // A refused command, whatever it is, has no effect, and only comments are printed for it.
+  claim if is_refused {
+    @session.shows_same_as(old @session)
+      and @pending_line == old @pending_line
+      and @events.size == old @events.size + 2
+      and @events[@events.size - 2..] is [:command(_, _), :refused(_, _, _)]
+      and (succeeds or command.instruction == 0x14)
+  }
+
+  // A restart drops the main menu and any prompt, whether that's open or still to fetch.
+  claim if not is_refused and command.instruction == 0x10 {
+    succeeds
+      and @session.main_menu.is_empty()
+      and @session.open is none
+      and @pending_line == announced
+  }
+
+  // A prompt can be fetched exactly when one is pending and none is open. It's then the open one.
+  claim if not is_refused and command.instruction == 0x12 {
+    if prompt.read(command.received) returns fetched {
+      succeeds == (old @pending_line is not none and old @session.open is none)
+        and (fails or @session.open == fetched and @pending_line == announced)
+    } else {
+      fails
+    }
+  }
+
+  // Nothing else takes back an announcement.
+  claim if succeeds and command.instruction is not (0x10 | 0x12) {
+    @pending_line == (announced else old @pending_line)
+  }
+
+  // Polls, envelopes and unknown commands leave the main menu and the open prompt alone.
+  claim if command.instruction is not (0x10 | 0x12 | 0x14) { @session.shows_same_as(old @session) }
+
   instruction = Instruction.all.first_where(known => known.code == command.instruction)
   @events.push(:command(lines, instruction))
   if command.ending is :refused(status) {

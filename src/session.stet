@@ -15,6 +15,10 @@ pub type Session {
 
 pub fn Session.new() -> Session { Session {} }
 
+pub spec fn Session.shows_same_as(self, other: Session) -> Bool {
+  @main_menu == other.main_menu and @open == other.open
+}
+
 fn find_item(items: Items, id: u8) -> Item {
   items.first_where(item => item.id == id) else fail Problem.not_on_menu
 }
@@ -61,6 +65,8 @@ pub fn Session.is_prompt_hidden(self) -> Bool { @open is some(open) and open.pro
 // Remembers a hidden entry, so that it's masked elsewhere, and leaves the prompt open. Either the
 // prompt or the response may have been damaged, so it's enough that one of them says it's hidden.
 pub fn Session.note_entry(edit self, details: Details, response: Response) {
+  claim @shows_same_as(old self)
+
   is_hidden = @is_prompt_hidden() or details.is_hidden()
   if is_hidden and response.text is some(text) { @secrets.add(text) }
 }
