@@ -16,6 +16,7 @@ type Decoder {
   first_line: Int = 0,        // Where the latest command began.
   pending_line: Int? = none,  // Where the SIM announced a prompt that hasn't been fetched yet.
 }
+  claim not @session.secrets.is_incomplete
 
 // The SIM carried out this command.
 fn Decoder.accept(edit self, instruction: Instruction?, command: Command, lines: Lines) {
@@ -103,6 +104,18 @@ fn Decoder.apply(edit self, command: Command, lines: Lines) {
   // Polls, envelopes and unknown commands leave the main menu and the open prompt alone.
   claim if command.instruction is not (0x10 | 0x12 | 0x14) { @session.shows_same_as(old @session) }
 
+  // A hidden entry is remembered, whatever its command is and however that ends. A response to a
+  // hidden prompt that can't be read stops the decoding.
+  claim if response.read(command.sent) returns (details, given) {
+    if (old @session).hidden_entry(details, given) is some(entry) {
+      @session.secrets.remember(entry)
+    }
+  } else {
+    if command.instruction == 0x14 and (old @session).is_prompt_hidden() { fails }
+  }
+
+  claim @session.secrets.include(old @session.secrets)
+
   instruction = Instruction.all.first_where(known => known.code == command.instruction)
   @events.push(:command(lines, instruction))
   if command.ending is :refused(status) {
@@ -114,7 +127,37 @@ fn Decoder.apply(edit self, command: Command, lines: Lines) {
   }
 }
 
+// If the command is a response whose details say that it's hidden, its entry is remembered.
+spec fn has_entry_of(known: Secrets, command: Command) -> Bool {
+  if response.read(command.sent) returns (details, given) and details.say_hidden() {
+    if given.text is some(entry) { known.remember(entry) }
+  }
+}
+
+spec fn has_every_entry(known: Secrets) -> Bool {
+  every Joiner.add(_, _) returned joined {
+    if joined is some(command) { has_entry_of(known, command) }
+  }
+}
+
+// All that was remembered after any command so far still is.
+spec fn forgets_nothing(known: Secrets) -> Bool {
+  every Decoder.apply(applied, _, _) returned _ { known.include(applied.session.secrets) }
+}
+
 fn Decoder.add(edit self, pair: Exchange, at: Lines) {
+  // Each joined command is applied once, and nothing else is.
+  claim before Decoder.apply(_, command, _) {
+    last Joiner.add returned some(joined) and joined == command
+  }
+
+  claim if succeeds {
+    Decoder.apply.calls.size == if Joiner.add returned some(_) { 1 } else { 0 }
+  }
+
+  claim if succeeds { has_every_entry(@session.secrets) }
+  claim @session.secrets.include(old @session.secrets), forgets_nothing(@session.secrets)
+
   if @joiner.is_between_commands() { @first_line = at.first }
   joined = @joiner.add(pair) catch problem { fail Fault { line: at.first, problem } }
   command = joined else return
@@ -124,6 +167,9 @@ fn Decoder.add(edit self, pair: Exchange, at: Lines) {
 }
 
 fn Decoder.read(edit self, text: [u8]) {
+  claim if succeeds { has_every_entry(@session.secrets) }
+  claim forgets_nothing(@session.secrets)
+
   trace.each_exchange(text, (pair, at) => @add(pair, at))
   if not @joiner.is_between_commands() {
     fail Fault { line: @first_line, problem: :unfinished_command }
@@ -144,6 +190,14 @@ fn Decoder.stopped_by(take self, fault: Fault) -> Decoded {
 // Nothing is printed until the whole trace is read, since a text may hold an entry that comes
 // later.
 pub fn decode(text: [u8]) -> Decoded {
+  // Every text is masked whole exactly when the trace couldn't be read to its end.
+  claim result.secrets.is_incomplete == (Decoder.read failed _)
+  claim if Decoder.read failed _ { result.fault is not none }
+
+  // Otherwise each command that was joined has given up its entry, and none has been forgotten.
+  claim result.secrets.is_incomplete or has_every_entry(result.secrets)
+  claim forgets_nothing(result.secrets)
+
   var decoder = Decoder {}
   decoder.read(text) catch found { return decoder.stopped_by(found) }
   fault = decoder.pending_line.map(line => Fault { line, problem: :never_fetched })

@@ -53,7 +53,12 @@ pub data Fetched { details: Details, prompt: Prompt }
 
 pub fn Prompt.is_hidden(self) -> Bool { self is :question(question) and question.is_hidden }
 
+// Whether the details are those of a GET INPUT with its qualifier's third bit set.
+pub spec fn Details.say_hidden(self) -> Bool { @kind == 0x23 and @qualifier / 4 % 2 == 1 }
+
 pub fn Details.is_hidden(self) -> Bool {
+  claim result == @say_hidden()
+
   @kind == Kind.question.code and (@qualifier & hidden_bit) != 0
 }
 
@@ -98,12 +103,8 @@ fn read_question(found: Fields, qualifier: u8) -> Question {
 }
 
 pub fn read(bytes: [u8]) -> Fetched {
-  // A prompt is hidden exactly when the SIM says so: it's a GET INPUT with its qualifier's third
-  // bit set.
-  claim if succeeds {
-    result.prompt.is_hidden()
-      == (result.details.kind == 0x23 and result.details.qualifier / 4 % 2 == 1)
-  }
+  // A prompt is hidden exactly when the SIM says so.
+  claim if succeeds { result.prompt.is_hidden() == result.details.say_hidden() }
 
   if bytes.first() != prompt_tag { fail Problem.not_a_prompt }
   found = fields.read(fields.read_outer(bytes).value)

@@ -17,10 +17,21 @@ pub fn Secrets.new() -> Secrets { Secrets {} }
 
 pub spec fn Secrets.has(self, entry: [Char]) -> Bool { @entries.has(entry) }
 
+// An empty entry needs no masking.
+pub spec fn Secrets.remember(self, entry: Str) -> Bool {
+  entry.char_list().is_empty() or @has(entry.char_list())
+}
+
+pub spec fn Secrets.include(self, earlier: Secrets) -> Bool {
+  every entry: List<Char> {
+    if earlier.has(entry) { @has(entry) }
+  }
+}
+
 pub fn Secrets.add(edit self, entry: Str) {
-  claim entry.char_list().is_empty() or @has(entry.char_list())
+  claim @remember(entry), @include(old self), @is_incomplete == old @is_incomplete
   claim every other: List<Char> {
-    if (old self).has(other) { @has(other) }
+    if @has(other) { (old self).has(other) or other == entry.char_list() }
   }
 
   chars = entry.char_list()

@@ -60,12 +60,26 @@ pub fn Session.show(edit self, take fetched: Fetched) {
   @open = fetched
 }
 
-pub fn Session.is_prompt_hidden(self) -> Bool { @open is some(open) and open.prompt.is_hidden() }
+pub fn Session.is_prompt_hidden(self) -> Bool {
+  claim result == (@open?.prompt is some(:question(question)) and question.is_hidden)
+
+  @open is some(open) and open.prompt.is_hidden()
+}
+
+// The hidden entry in a response, if it has one.
+pub spec fn Session.hidden_entry(self, details: Details, response: Response) -> Text? {
+  if @is_prompt_hidden() or details.say_hidden() { response.text } else { none }
+}
 
 // Remembers a hidden entry, so that it's masked elsewhere, and leaves the prompt open. Either the
 // prompt or the response may have been damaged, so it's enough that one of them says it's hidden.
 pub fn Session.note_entry(edit self, details: Details, response: Response) {
-  claim @shows_same_as(old self)
+  claim @shows_same_as(old self), @secrets.include(old @secrets)
+  claim if (old self).hidden_entry(details, response) is some(entry) {
+    @secrets.remember(entry)
+  } else {
+    identical(@secrets, old @secrets)
+  }
 
   is_hidden = @is_prompt_hidden() or details.is_hidden()
   if is_hidden and response.text is some(text) { @secrets.add(text) }
@@ -74,14 +88,8 @@ pub fn Session.note_entry(edit self, details: Details, response: Response) {
 // Answers the open prompt, which closes it.
 pub fn Session.answer(edit self, details: Details, response: Response) -> Answer {
   // A hidden entry becomes a secret even if its response is faulty, and no secret is forgotten.
-  claim if (old self).is_prompt_hidden() and response.text is some(text) {
-    text.char_list().is_empty() or @secrets.has(text.char_list())
-  }
-
-  claim every entry: List<Char> {
-    if (old @secrets).has(entry) { @secrets.has(entry) }
-  }
-
+  claim if (old self).hidden_entry(details, response) is some(entry) { @secrets.remember(entry) }
+  claim @secrets.include(old @secrets)
   claim if succeeds and result is :entered(_) { not (old self).is_prompt_hidden() }
 
   // A selection is the item with that number in the open menu, and each such item can be selected.
