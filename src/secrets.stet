@@ -81,14 +81,34 @@ pub spec fn Secrets.are_absent_from(self, text: [Char]) -> Bool {
   }
 }
 
+// Whether the character at this position is a part of an entry.
+pub spec fn Secrets.cover(self, text: [Char], at: Int) -> Bool {
+  at >= 0 and any start in 0..=at {
+    any end in at + 1..=text.size { @has(text[start..end]) }
+  }
+}
+
+// The text's first characters, with one mask in place of each run that entries cover.
+pub spec fn Secrets.blotted(self, text: [Char], count: Int) -> [Char] {
+  if not (0 < count <= text.size) { return [] }
+  last = count - 1
+  earlier = @blotted(text, last)
+  if not @cover(text, last) { return earlier + [text[last]] }
+  if @cover(text, last - 1) { earlier } else { earlier + ['*', '*', '*', '*'] }
+}
+
 // Replaces each run of characters that belong to entries with one mask. Entries may overlap.
 pub fn Secrets.masked(self, text: [Char]) -> List<Char> {
   claim @are_absent_from(result)
   claim if @is_incomplete { result == mask_chars } else { result == text or @occur_in(text) }
 
+  // No character of any entry is shown, even if it has a star, and every other character is.
+  claim result == if @is_incomplete { ['*', '*', '*', '*'] } else { @blotted(text, text.size) }
+
   if @is_incomplete { return mask_chars }
   var shown = List<Char>(), hidden_until = 0, is_masking = false
-  spec var plain = 0  // How many characters have been shown since the last mask.
+  spec var plain = 0        // How many characters have been shown since the last mask.
+  spec var hidden_from = 0  // Where the entry that ends at `hidden_until` begins.
   for at, char in text {
     invariant 0 <= plain <= at, plain <= shown.size, if is_masking { plain == 0 }
 
@@ -102,7 +122,19 @@ pub fn Secrets.masked(self, text: [Char]) -> List<Char> {
 
     invariant @occur_in(text) or (shown == text[..at] and hidden_until <= at)
 
-    hidden_until = max(hidden_until, at + @longest_at(text, at))
+    // Of the entries that have begun, the one that reaches furthest ends at `hidden_until`.
+    invariant 0 <= hidden_from <= at, hidden_until <= text.size
+    invariant hidden_until <= at or @has(text[hidden_from..hidden_until])
+    invariant every start in 0..at {
+      every end in max(hidden_until, start) + 1..=text.size { not @has(text[start..end]) }
+    }
+
+    invariant is_masking == @cover(text, at - 1), shown == @blotted(text, at)
+
+    end_of_longest = at + @longest_at(text, at)
+    spec hidden_from = if end_of_longest > hidden_until { at } else { hidden_from }
+    hidden_until = max(hidden_until, end_of_longest)
+    prove @cover(text, at) == (at < hidden_until)
     if at >= hidden_until {
       shown.push(char)
       spec plain += 1

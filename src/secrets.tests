@@ -7,6 +7,7 @@ fn masked(text: Str, entries: [Str]) -> Text {
 
 expect masked("PIN 4821, again 4821.", ["4821"]) == "PIN ****, again ****."
 expect masked("ɛyɛ kɔkɔɔ", ["kɔkɔɔ"]) == "ɛyɛ ****"
+expect masked("dial 7*3#, or 7*3", ["7*3#"]) == "dial ****, or 7*3"
 expect masked("482", ["4821", ""]) == "482"
 
 test "entries that overlap or hold each other leave no part showing" {
