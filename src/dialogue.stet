@@ -5,6 +5,8 @@ import ./secrets { Secrets }
 import ./session { Answer }
 import ./trace { Lines }
 
+part proofs/dialogue
+
 pub type Event =
   | started
   | shown(Prompt)
@@ -30,11 +32,9 @@ table refusal_text(status: u16) -> Str {
   else   => "an unlisted status"
 }
 
-// Every text from the trace has to be printed through this. It masks before it escapes, since an
-// entry wouldn't be recognized afterward.
-fn quoted(text: Str, known: Secrets) -> Text {
+fn in_quotes(text: [Char]) -> Text {
   var out = "\""
-  for char in known.masked(text.char_list()) {
+  for char in text {
     match char {
       '"' | '\\' => out.add("\\{char}")
       '\n' => out.add("\\n")
@@ -46,12 +46,16 @@ fn quoted(text: Str, known: Secrets) -> Text {
   out + "\""
 }
 
+// Every text from the trace has to be printed through this. It masks before it escapes, since an
+// entry wouldn't be recognized afterward.
+fn quoted(text: Str, known: Secrets) -> Text { in_quotes(known.masked(text.char_list())) }
+
 fn item_text(item: Item, known: Secrets) -> Text { "{item.id} {quoted(item.label, known)}" }
 
+fn item_line(item: Item, known: Secrets) -> Text { "\n         {item_text(item, known)}" }
+
 fn menu_text(menu: Menu, known: Secrets) -> Text {
-  var out = quoted(menu.title, known)
-  for item in menu.items { out.add("\n         {item_text(item, known)}") }
-  out
+  quoted(menu.title, known) + menu.items.map(item => item_line(item, known)).join("")
 }
 
 fn question_text(question: Question, known: Secrets) -> Text {

@@ -97,13 +97,18 @@ pub spec fn Secrets.blotted(self, text: [Char], count: Int) -> [Char] {
   if @cover(text, last - 1) { earlier } else { earlier + ['*', '*', '*', '*'] }
 }
 
+// All that a reader may learn of a text.
+pub spec fn Secrets.visible(self, text: [Char]) -> [Char] {
+  if @is_incomplete { ['*', '*', '*', '*'] } else { @blotted(text, text.size) }
+}
+
 // Replaces each run of characters that belong to entries with one mask. Entries may overlap.
 pub fn Secrets.masked(self, text: [Char]) -> List<Char> {
   claim @are_absent_from(result)
   claim if @is_incomplete { result == mask_chars } else { result == text or @occur_in(text) }
 
   // No character of any entry is shown, even if it has a star, and every other character is.
-  claim result == if @is_incomplete { ['*', '*', '*', '*'] } else { @blotted(text, text.size) }
+  claim result == @visible(text)
 
   if @is_incomplete { return mask_chars }
   var shown = List<Char>(), hidden_until = 0, is_masking = false
