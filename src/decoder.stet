@@ -204,6 +204,17 @@ pub fn decode(text: [u8]) -> Decoded {
   Decoded { events: take decoder.events, secrets: decoder.session.secrets, fault }
 }
 
+// Each event in order, masked by the secrets of the whole trace.
+pub spec fn Decoded.listing(self, lists_commands: Bool) -> [u8] {
+  @events.flat_map(event => {
+    if lists_commands or event is not :command(_, _) {
+      "{event.text(@secrets)}\n".bytes
+    } else {
+      []
+    }
+  })
+}
+
 pub fn Decoded.print<E>(self, lists_commands: Bool, add: fn(Str) fails E) {
   for event in @events {
     if lists_commands or event is not :command(_, _) { add("{event.text(@secrets)}\n") }

@@ -5,7 +5,7 @@ must not panic
 import cli
 import io
 import system
-import ./decoder
+import ./decoder { Decoded }
 import ./encoder
 import ./problem { Fault }
 import ./splitter { Buffer }
@@ -30,9 +30,26 @@ DecodeOptions is cli.Cli
 
 fn read_input(file: cli.FileOrDash?) -> List<u8> { io.reader_or_stdin(file?.path()).read_all() }
 
+fn print_dialogue(decoded: Decoded, lists_commands: Bool) {
+  claim if succeeds { io.printed() == decoded.listing(lists_commands) }
+
+  io.with_stdout(add => decoded.print(lists_commands, text => add(text)))
+}
+
 fn decode(input: [u8], options: DecodeOptions) {
+  // It prints the decoder's events, each masked, and nothing else.
+  claim if succeeds or fails Fault(_) {
+    any decoder.decode(text) returned found {
+      text == input and io.printed() == found.listing(options.commands)
+    }
+  }
+
+  claim if succeeds {
+    every decoder.decode(_) returned found { found.fault is none }
+  }
+
   decoded = decoder.decode(input)
-  io.with_stdout(add => decoded.print(options.commands, text => add(text)))
+  print_dialogue(decoded, options.commands)
   if decoded.fault is some(fault) { fail fault }
 }
 
@@ -42,6 +59,10 @@ fn encode(input: [u8], options: EncodeOptions) {
 }
 
 fn run(command: Command) {
+  // Only main writes a message, and all that it learns of the input is a line and a problem.
+  claim never uses Log
+  claim never uses Stdout except [decode, encode]
+
   match command {
     :decode(file, options) => decode(read_input(file), options)
     :encode(file, options) => encode(read_input(file), options)
