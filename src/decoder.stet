@@ -18,6 +18,11 @@ type Decoder {
 }
   claim not @session.secrets.is_incomplete
 
+  // The session is always what a reader of the events would expect.
+  claim dialogue.is_coherent(@events)
+  claim @session.open?.prompt == dialogue.on_screen(@events)
+  claim @session.main_menu == dialogue.main_menu_after(@events)
+
 // The SIM carried out this command.
 fn Decoder.accept(edit self, instruction: Instruction?, command: Command, lines: Lines) {
   match instruction {
@@ -96,6 +101,27 @@ fn Decoder.apply(edit self, command: Command, lines: Lines) {
     }
   }
 
+  // A response to a menu selects the item with its number, and each of the items can be selected.
+  claim if not is_refused
+      and command.instruction == 0x14
+      and response.read(command.sent) returns (details, given)
+      and given.declined is none
+      and old @session.open is some(open)
+      and open.prompt is :menu(menu) {
+    succeeds == (details == open.details and menu.items.any(item => given.item_id == item.id))
+      and (fails or @events.last() is some(:answered(:selected(item))) and given.item_id == item.id)
+  }
+
+  // So does an envelope, in the main menu.
+  claim if not is_refused
+      and command.instruction == 0xc2
+      and response.read_selection(command.sent) returns some(id) {
+    succeeds == (old @session.open is none and @session.main_menu.any(item => item.id == id))
+      and (fails or @events.last() is some(:opened(item)) and item.id == id)
+  }
+
+  claim (old @events).is_prefix_of(@events)
+
   // Nothing else takes back an announcement.
   claim if succeeds and command.instruction is not (0x10 | 0x12) {
     @pending_line == (announced else old @pending_line)
@@ -140,9 +166,11 @@ spec fn has_every_entry(known: Secrets) -> Bool {
   }
 }
 
-// All that was remembered after any command so far still is.
-spec fn forgets_nothing(known: Secrets) -> Bool {
-  every Decoder.apply(applied, _, _) returned _ { known.include(applied.session.secrets) }
+// The secrets and the events that there were after any command so far are all still there.
+spec fn forgets_nothing(known: Secrets, events: [Event]) -> Bool {
+  every Decoder.apply(applied, _, _) returned _ {
+    known.include(applied.session.secrets) and applied.events.is_prefix_of(events)
+  }
 }
 
 fn Decoder.add(edit self, pair: Exchange, at: Lines) {
@@ -156,7 +184,8 @@ fn Decoder.add(edit self, pair: Exchange, at: Lines) {
   }
 
   claim if succeeds { has_every_entry(@session.secrets) }
-  claim @session.secrets.include(old @session.secrets), forgets_nothing(@session.secrets)
+  claim @session.secrets.include(old @session.secrets), (old @events).is_prefix_of(@events)
+  claim forgets_nothing(@session.secrets, @events)
 
   if @joiner.is_between_commands() { @first_line = at.first }
   joined = @joiner.add(pair) catch problem { fail Fault { line: at.first, problem } }
@@ -168,7 +197,7 @@ fn Decoder.add(edit self, pair: Exchange, at: Lines) {
 
 fn Decoder.read(edit self, text: [u8]) {
   claim if succeeds { has_every_entry(@session.secrets) }
-  claim forgets_nothing(@session.secrets)
+  claim forgets_nothing(@session.secrets, @events)
 
   trace.each_exchange(text, (pair, at) => @add(pair, at))
   if not @joiner.is_between_commands() {
@@ -178,6 +207,7 @@ fn Decoder.read(edit self, text: [u8]) {
 
 // The dialogue as far as the trace's first fault. The events aren't masked yet, so they're private.
 pub type Decoded { events: List<Event>, secrets: Secrets, pub readonly fault: Fault? }
+  claim dialogue.is_coherent(@events)
 
 // A text that has been read may hold an entry that hasn't, so none of them can be shown.
 fn Decoder.stopped_by(take self, fault: Fault) -> Decoded {
@@ -196,7 +226,7 @@ pub fn decode(text: [u8]) -> Decoded {
 
   // Otherwise each command that was joined has given up its entry, and none has been forgotten.
   claim result.secrets.is_incomplete or has_every_entry(result.secrets)
-  claim forgets_nothing(result.secrets)
+  claim forgets_nothing(result.secrets, result.events)
 
   var decoder = Decoder {}
   decoder.read(text) catch found { return decoder.stopped_by(found) }

@@ -104,3 +104,40 @@ pub fn Event.text(self, known: Secrets) -> Text {
     :texts_withheld => "# every text is masked, since a hidden entry may be in the unread part"
   }
 }
+
+// The prompt that the customer is looking at, going by these events alone.
+pub spec fn on_screen(events: [Event]) -> Prompt? {
+  match try events.last() {
+    :shown(shown) => shown
+    :started | :answered(_) => none
+    else => on_screen(events[..events.size - 1])
+  }
+}
+
+// The items of the last main menu that the phone accepted, unless it has restarted since.
+pub spec fn main_menu_after(events: [Event]) -> [Item] {
+  last = events.last() else return []
+  earlier = events[..events.size - 1]
+  match last {
+    :started => []
+    :answered(:ok) if on_screen(earlier) is some(:main_menu(menu)) => menu.items
+    else => main_menu_after(earlier)
+  }
+}
+
+// Whether each answer fits the prompt that's printed above it.
+pub spec fn is_coherent(events: [Event]) -> Bool {
+  last = events.last() else return true
+  earlier = events[..events.size - 1]
+  screen = on_screen(earlier)
+  is_coherent(earlier) and match last {
+    :shown(_) => screen is none
+    :opened(item) => screen is none and main_menu_after(earlier).has(item)
+    :answered(:selected(item)) => screen is some(:menu(menu)) and menu.items.has(item)
+    :answered(:entered(_)) => screen is some(:question(question)) and not question.is_hidden
+    :answered(:entered_hidden) => screen is some(:question(question)) and question.is_hidden
+    :answered(:ok) => screen is some(:main_menu(_) | :notice(_) | :other(_, _))
+    :answered(:declined(_)) => screen is not none
+    :started | :command(_, _) | :refused(_, _, _) | :skipped(_) | :texts_withheld => true
+  }
+}
