@@ -183,6 +183,12 @@ fn Decoder.add(edit self, pair: Exchange, at: Lines) {
     Decoder.apply.calls.size == if Joiner.add returned some(_) { 1 } else { 0 }
   }
 
+  // An exchange that completes no command, such as one with a wrong length, adds nothing.
+  claim Joiner.add returned some(_)
+    or (@events == old @events
+      and identical(@session, old @session)
+      and @pending_line == old @pending_line)
+
   claim if succeeds { has_every_entry(@session.secrets) }
   claim @session.secrets.include(old @session.secrets), (old @events).is_prefix_of(@events)
   claim forgets_nothing(@session.secrets, @events)

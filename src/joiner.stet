@@ -71,6 +71,25 @@ pub fn Joiner.add(edit self, pair: Exchange) -> Command? {
     }
   }
 
+  // A command is what its first exchange says, and ends as its last one does. A refusal ends it.
+  claim if succeeds {
+    instruction = if (old self).is_between_commands() {
+      pair.request.header.instruction
+    } else {
+      old @instruction
+    }
+
+    if result is some(command) {
+      command.instruction == instruction and match command.ending {
+        :done => pair.reply.status is :done
+        :prompt_pending => pair.reply.status is :prompt_pending(_)
+        :refused(status) => pair.reply.status == :refused(status)
+      }
+    } else {
+      @instruction == instruction and pair.reply.status is not :refused(_)
+    }
+  }
+
   @due.check(pair.request)
   outcome = outcome_of(pair)
   if @due is :new_command { @instruction = pair.request.header.instruction }

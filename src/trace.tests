@@ -28,6 +28,29 @@ test "each kind of status" {
   expect only_exchange("> 80 F2 00 00 00\n< 93 00").reply.status == :refused(0x9300)
 }
 
+test "every pair of bytes is the status that README.md says, or isn't one" {
+  request = Request { header: Header { class: 0x80, instruction: 0xf2 }, body: :asks(0) }
+  for code in 0..=0xffff {
+    [first, count] = u16(code).be_bytes()
+    expected: exchange.Status? = match code {
+      0x9000 => :done
+      0x9100..=0x91ff => :prompt_pending(count)
+      0x6100..=0x61ff | 0x9f00..=0x9fff => :more(count)
+      0x6c00..=0x6cff => :wrong_length(count)
+      0x6200..=0x6fff | 0x9001..=0x9eff => :refused(u16(code))
+      else => none
+    }
+
+    if expected is some(status) {
+      reply = exchange.read_reply([first, count], request)
+      expect reply.status == status
+      expect exchange.read_reply(reply.bytes(), request) == reply
+    } else {
+      expect exchange.read_reply([first, count], request) fails :no_status
+    }
+  }
+}
+
 test "a length of 0 asks for 256 bytes" {
   expect only_exchange("> 80 12 00 00 00\n< {"AA".repeat(256)} 9000").reply.data.size == 256
   expect exchanges("> 80 12 00 00 00\n< {"AA".repeat(257)} 9000") fails Fault {
