@@ -82,6 +82,10 @@ pub fn Turn.exchanges(self, buffer: Buffer) -> List<Exchange> {
     pair.request.data().size <= buffer and pair.reply.data.size <= buffer
   }
 
+  // The parts hold all of the phone's data and all of the next prompt, in order.
+  claim result.flat_map(pair => pair.request.data()) == @data
+  claim result.flat_map(pair => pair.reply.data) == (@next_prompt else [])
+
   pending = @next_prompt else return splitter.send(@instruction, @data, :done, buffer)
   status: Status = :prompt_pending(splitter.status_count(pending.size))
   splitter.send(@instruction, @data, status, buffer) + splitter.fetch(pending, buffer)

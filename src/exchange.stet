@@ -73,6 +73,8 @@ fn Request.room_for_reply(self) -> Int {
 
 // The data that the phone sends in this request.
 pub fn Request.data(self) -> [u8] {
+  claim if @body is :sends(part) | :sends_part(part) { result == part } else { result.is_empty() }
+
   match @body {
     :asks(_) => []
     :sends(part) | :sends_part(part) => part
@@ -80,6 +82,9 @@ pub fn Request.data(self) -> [u8] {
 }
 
 pub fn Request.bytes(self) -> List<u8> {
+  // A message is a header and then just its data, so a limit on the data holds on the wire.
+  claim result.size == 5 + @data().size and result[5..] == @data()
+
   (flags, length): (u8, u8) = match @body {
     :asks(wanted) => (0, wanted)
     :sends(part) => (0, u8(part.size))
@@ -90,6 +95,8 @@ pub fn Request.bytes(self) -> List<u8> {
 }
 
 pub fn Reply.bytes(self) -> List<u8> {
+  claim result.size == @data.size + 2 and result[..@data.size] == @data
+
   status: [u8; 2] = match @status {
     :done => [0x90, 0]
     :prompt_pending(count) => [0x91, count]

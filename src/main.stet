@@ -54,6 +54,13 @@ fn decode(input: [u8], options: DecodeOptions) {
 }
 
 fn encode(input: [u8], options: EncodeOptions) {
+  // No message that's written has more data than the buffer that the user asked for.
+  claim before trace.write(exchanges) {
+    every pair in exchanges {
+      pair.request.data().size <= options.buffer and pair.reply.data.size <= options.buffer
+    }
+  }
+
   turns = encoder.encode(input)
   io.with_stdout(add => for turn in turns { add(trace.write(turn.exchanges(options.buffer))) })
 }

@@ -97,6 +97,22 @@ test "an encoded script decodes to itself, with its PIN masked" with scenarios {
   })
 }
 
+test "the largest message fills the buffer that's asked for, which is 255 by default"
+    with scenarios {
+  with_tool(() => {
+    (option, buffer) = each(("--buffer 1", 1), ("--buffer 16", 16), ("", 255))
+    long = "x".repeat(600)
+    script = "SIM: ask \"{long}\" 0-255\nPhone: enter \"{long}\""
+    lines = run_command("encode {option}", input: script).stdout.lines()
+
+    // A line has its direction, and then a header of five bytes or a status of two.
+    expect lines.filter(line => line.starts_with(">")).map(line => line.words().count() - 6).max()
+      == buffer
+    expect lines.filter(line => line.starts_with("<")).map(line => line.words().count() - 3).max()
+      == buffer
+  })
+}
+
 test "a faulty script prints no trace, and its error doesn't quote it" with scenarios {
   with_tool(() => {
     expect run_command("encode", input: "SIM: ask \"PIN\" hidden 4-4\nPhone: enter \"4821")
