@@ -5,6 +5,14 @@ test "the GSM alphabet isn't ASCII" {
   expect write_text("a@[") == [0x04, 0x61, 0x00, 0x1b, 0x3c]
 }
 
+test "digits, letters and common signs have their ASCII codes" {
+  for code in 0..0x80 {
+    if code is 0x20..=0x23 | 0x25..=0x3f | 0x41..=0x5a | 0x61..=0x7a {
+      expect read_label([u8(code)]).bytes == [u8(code)]
+    }
+  }
+}
+
 test "the cedi sign and Twi letters go in UCS-2" {
   expect write_label("₵ɛ") == [0x80, 0x20, 0xb5, 0x02, 0x5b]
   expect read_text([0x08, 0x00, 0x47, 0x02, 0x54]) == "Gɔ"

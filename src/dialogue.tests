@@ -36,6 +36,18 @@ test "an entry that needs escaping is masked too" {
   expect printed(:shown(:notice("is a\"b")), pin: "a\"b") == `SIM:   show "is ****"`
 }
 
+test "a refusal prints its own status or none, and only nine are printed" {
+  var listed = 0
+  for status in 0..=0xffff {
+    text = refusal_text(u16(status))
+    if text == "an unlisted status" { continue }
+    expect text.lower_ascii().starts_with("{(status / 256).hex(2)} {(status % 256).hex(2)}, ")
+    listed += 1
+  }
+
+  expect listed == 9
+}
+
 test "only a listed status is printed" {
   expect printed(:refused(lines, :envelope, 0x9300))
     == "# lines 3-6: the SIM refused ENVELOPE (93 00, busy)"

@@ -8,6 +8,21 @@ test "a response has the prompt's details, a result, and perhaps an item or a te
   expect read(hex("8103052300 83023A01")).1 == Response { declined: :unable }
 }
 
+test "every result means what README.md says" {
+  for code in 0..=0xff {
+    expected: Reason? = match code {
+      0x00..=0x0f => none
+      0x10 => :cancel
+      0x11 => :back
+      0x12 => :timeout
+      0x13 => :help
+      else => :unable
+    }
+
+    expect read(hex("8103052100 8301 {code.hex(2)}")).1.declined == expected
+  }
+}
+
 test "a malformed response is refused" {
   expect read(hex("830100")) fails :bad_details
   expect read(hex("8103052400 8300")) fails :no_outcome

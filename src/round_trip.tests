@@ -1,8 +1,11 @@
 // Generated visits to a wallet, each encoded, given wrong lengths to retry, and decoded again. What
 // to expect is written out here, without the program's printer, masking or session.
+import ./dialogue { Event }
 import ./encoder
 import ./exchange { Exchange, Reply, Request }
 import ./helpers { decoded }
+import ./prompt { Prompt }
+import ./secrets { Secrets }
 import ./splitter { Buffer }
 import ./trace
 
@@ -108,6 +111,23 @@ test "a script decodes to its dialogue, whatever the buffer and the retries" (
   for visit in visits { model.visit(visit) }
   exchanges = encoder.encode(model.script).flat_map(turn => turn.exchanges(buffer))
   expect decoded(trace.write(with_retries(exchanges, mistakes))) == model.expected
+}
+
+// The wordings above are few, so this one does use the program's printer, to try any text at all.
+test "any prompt that's printed is a script that decodes to the same line" (
+  shown: Prompt,
+  buffer: Buffer,
+) {
+  script = "{Event.shown(shown).text(Secrets())}\n"
+  turns = encoder.encode(script)
+  exchanges = turns.flat_map(turn => turn.exchanges(buffer))
+  expect prompt.read(exchanges.flat_map(pair => pair.reply.data)).prompt == shown
+  expect decoded(trace.write(exchanges)) == script
+}
+
+test "each way to decline decodes to itself" {
+  script = "SIM:   show \"Hi\"\nPhone: {each("back", "cancel", "timeout", "help", "unable")}\n"
+  expect decoded(trace.write(encoder.encode(script).flat_map(turn => turn.exchanges(9)))) == script
 }
 
 // A trace of a change of PIN, with the byte at one position changed.

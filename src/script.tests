@@ -41,6 +41,15 @@ test "a mistake is reported with its line" {
   ) fails Fault { line: 1, problem: :bad_quotes }
   expect read("SIM: show") fails Fault { line: 1, problem: :bad_sim_step }
   expect read("Phone: enter 4821") fails Fault { line: 1, problem: :bad_phone_step }
+  expect read(each("Phone: 4821", "Phone: select")) fails Fault {
+    line: 1,
+    problem: :bad_phone_step,
+  }
+
+  expect read("Phone: open one") fails Fault { line: 1, problem: :bad_number }
+  expect read(`SIM: ask "PIN" 4`) fails Fault { line: 1, problem: :bad_question }
+  expect read(`SIM: command 1313 "PIN"`) fails Fault { line: 1, problem: :bad_kind }
+  expect read(`1 "a"`) fails Fault { line: 1, problem: :stray_item }
   expect read("Phone: enter ****") fails Fault { line: 1, problem: :masked_entry }
   expect read("Phone: select 256") fails Fault { line: 1, problem: :bad_number }
   expect read(`SIM: ask "PIN" hiden 4-4`) fails Fault { line: 1, problem: :bad_question }
