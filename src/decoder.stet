@@ -174,6 +174,10 @@ spec fn forgets_nothing(known: Secrets, events: [Event]) -> Bool {
 }
 
 fn Decoder.add(edit self, pair: Exchange, at: Lines) {
+  // Each exchange is joined, and no fault is passed over.
+  claim Joiner.add.calls.size == 1, Joiner.add(pair: pair) called
+  claim if succeeds { Joiner.add never failed and Decoder.apply never failed }
+
   // Each joined command is applied once, and nothing else is.
   claim before Decoder.apply(_, command, _) {
     last Joiner.add returned some(joined) and joined == command
@@ -202,6 +206,7 @@ fn Decoder.add(edit self, pair: Exchange, at: Lines) {
 }
 
 fn Decoder.read(edit self, text: [u8]) {
+  claim if succeeds { Decoder.add never failed and @joiner.is_between_commands() }
   claim if succeeds { has_every_entry(@session.secrets) }
   claim forgets_nothing(@session.secrets, @events)
 

@@ -117,10 +117,12 @@ pub fn Secrets.masked(self, text: [Char]) -> List<Char> {
   for at, char in text {
     invariant 0 <= plain <= at, plain <= shown.size, if is_masking { plain == 0 }
 
-    // What follows the last mask is a copy of text in which no entry begins. So showing one more
-    // character can't complete an entry, unless that entry reaches back into the mask.
+    // What follows the last mask is a copy of the text.
     invariant shown[shown.size - plain..] == text[at - plain..at]
     invariant plain == shown.size or shown[shown.size - plain - 1] == '*'
+
+    // No entry begins in that copy. So showing one more character can't complete an entry, unless
+    // that entry reaches back into the mask.
     invariant every start in at - plain..at {
       every end in start + 1..=text.size { not @has(text[start..end]) }
     }
