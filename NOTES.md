@@ -10,6 +10,9 @@
 - **Should a faulty trace still show its texts?** Decoding stops at a fault, since past it the
   program can't know which entries were hidden. An earlier text may hold one of those, so every text
   is masked whole. That keeps rule 1, but makes a fault harder to look into.
+- **Can messages have a checksum?** Without one, rule 1 has a limit. If damage changes or removes an
+  entry and leaves the trace valid, the true one isn't recognized in other texts. Nor is a copy of
+  it that was itself damaged.
 
 ## Rules that must always hold
 1. What I enter at a hidden prompt never shows in decoded output or in an error message, even if
@@ -22,8 +25,6 @@
 6. An encoded script decodes to the same dialogue, whatever the size of the buffer.
 
 ## Other rules
-- Messages have no checksum. If damage changes or removes an entry and leaves the trace valid, the
-  true one isn't recognized in other texts. Nor is one whose copy in a text is what was damaged.
 - An entry is hidden if either the open prompt or its response's details say so, whichever command
   carries that response.
 - An entry is masked even if the SIM refused it or the customer went back. An empty one prints as
@@ -34,6 +35,7 @@
   printed, and nor is the data that the SIM returns to anything but FETCH.
 - The counts in `61 XX` and `91 XX` are hints, and a reply may be shorter than was asked for. A lost
   part shows up as a field whose length doesn't fit.
+- A `91 XX` in the middle of a chain counts as `90 00`. Only its last part can announce a prompt.
 - A response has to repeat the open prompt's number, type and qualifier.
 - A trace may end with a prompt unanswered, but not in the middle of a command or with a prompt
   still to fetch. That last fault leaves the texts showing, since every command has been read.

@@ -87,21 +87,45 @@ plain list. The top bit of these tags is ignored, and other fields are skipped.
 
 ## What's proved, and what's tested
 **Proved**
-- The answer to a hidden prompt is the same whatever was entered, and the entry is remembered for
-  masking. A text that has been masked holds no remembered entry, apart from one with a `*` in it,
-  which may look like the mask. A text with no entry in it is unchanged.
-- A selection is the item with that number in the open menu, or in the main menu that the phone
-  last accepted, and each of those items can be selected.
-- Joining keeps every byte once, in order. Asking for a wrong length and retrying gives the same
-  command as asking for the right one.
-- Splitting keeps every byte in order, and no part is larger than the buffer.
+
+The proofs about `decode` begin with the exchanges that were read from the trace's lines, and end
+with the bytes on standard output. They take a prompt or a response to be what the program reads
+from its fields.
+- **Every hidden entry is remembered** to the end of the trace, even if its response was refused or
+  came in another command. An entry is hidden if the open prompt or its response's details say so.
+  A response to a hidden prompt that can't be read stops the decoding.
+- **Every printed text is masked,** with the entries of the whole trace. `decode` prints its events
+  and nothing else, and an event prints the same whatever characters the masking hides.
+- Masking puts one `****` in place of each run of characters that belong to entries, however they
+  overlap, and keeps all the others. If a fault stopped the decoding, each text is just `****`.
+- The answer to a hidden prompt is the same whatever was entered, and never carries a text.
+- **A selection** is the item with that number in the menu that was last shown, or in the main menu
+  that the phone last accepted since it started. Each of those items can be selected.
+- **A refused command** of any kind leaves the main menu, the open prompt and the pending one as
+  they were. **A restart** drops all three. Polls, envelopes and unknown commands leave the first
+  two alone, and take back no pending prompt. A readable prompt is fetched exactly when one is
+  pending and none is open.
+- Joining keeps every byte once, in order, with the first exchange's instruction and the last one's
+  status. Asking for a wrong length and **retrying** gives the same command as asking for the right
+  one. Each joined command is applied once, and an exchange that completes none adds no event.
+- No message that `encode` makes has more data than **`--buffer`** allows, and the parts hold every
+  byte of a command or a prompt, in order.
 - A field reads back as it was written.
 - No input makes the program panic. It can run out of memory, since it holds the whole input: a
   trace of 570 MB took 1.6 GB and 7 seconds.
 
 **Only tested**
-- That every printed text goes through the masking, that overlapping entries leave no part showing,
-  and that damaged traces don't bring out a PIN. Error messages are fixed sentences with a line number.
-- That the decoder hands each joined command to the proved rules, and remembers a refused entry.
-- Reading and writing traces, scripts, alphabets, prompts and responses, and reporting each fault.
+- Reading and writing the lines of traces and scripts, statuses, alphabets, prompts and responses.
+  So finding an entry or an item's number in a message's bytes is only tested.
+- The wording and escaping of the printed lines, that the phone starts every exchange, and which
+  fault is reported at which line. A fault holds only a line number and a fixed sentence.
+- Whole conversations against a model that shares none of the program's logic. They have refusals,
+  polls, skipped commands, restarts, chains, retries and all three codings.
+- That a damaged trace doesn't bring out a PIN that's shown both before and after its entry. The
+  tests lose, repeat, cut and turn round each line, and flip each bit.
 - That a script decodes to its own dialogue, whatever the buffer and the retries.
+
+**Not guaranteed**
+- Messages have no checksum. Damage that changes or removes an entry can leave a valid trace, and
+  the true PIN then isn't masked where the SIM shows it. A copy of a PIN that's damaged or reworded
+  isn't masked either.
