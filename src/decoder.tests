@@ -51,6 +51,18 @@ test "nothing is printed after a hidden entry that can't be read" {
     == Fault { line: 5, problem: :unreadable_entry }
 }
 
+test "a hidden entry that can't be read stops the decoding, even if it answers no prompt" {
+  no_result = "8103022304 8D050434383231"
+  restart = "> 8010000001FF\n< 9000\n"
+  late = ask_pin + restart + responding(no_result, "6A80") + showing("is 4821")
+  expect not decoded(late).contains("4821")
+  expect fault_of(late) == Fault { line: 7, problem: :unreadable_entry }
+
+  unknown = showing("is 4821") + ask_pin + responding("{pin} FF").replace("> 8014", "> 8015")
+  expect not decoded(unknown).contains("4821")
+  expect fault_of(unknown) == Fault { line: 11, problem: :unreadable_entry }
+}
+
 test "an entry for a hidden prompt isn't taken as the answer to a visible one" {
   expect decoded(fetching("8103022300 8D02043F 91020009") + responding(pin))
     == "SIM:   ask \"****\" digits 0-9\n{withheld}line 5: the response's details aren't those of the open prompt"
