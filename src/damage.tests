@@ -96,3 +96,55 @@ test "a flipped bit doesn't bring out the PIN, unless it makes a valid trace wit
     lines[at] = wire.line_of(direction, bytes)
   }
 }
+
+// The ways in which a response can be malformed after its details.
+type Flaw =
+  | no_result
+  | two_results
+  | two_entries
+  | long_item_id
+  | unknown_coding
+  | cut(count: u8)
+  | padded(List<u8>)
+
+fn Flaw.fields(self, entry: [u8]) -> List<u8> {
+  whole = concat([hex("830100"), entry])
+  match self {
+    :no_result => entry
+    :two_results => whole + hex("830100")
+    :two_entries => concat([whole, entry])
+    :long_item_id => whole + hex("90020101")
+    :unknown_coding => hex("830100") + field(0x8d, concat([[0xf4], pin]))
+    :cut(count) => whole[..whole.size - 1 - count % (entry.size - 1)]
+    :padded(extra) => whole + extra
+  }
+}
+
+// In each case, the question that's open or the response's details say that the entry is hidden.
+table Hiding    | asked: Str?  | answered: Str {
+  both          | "8103022304" | "8103022304"
+  only_prompt   | "8103022304" | "8103022300"
+  only_response | "8103022300" | "8103022304"
+  no_prompt     | none         | "8103022304"
+  devices_first | none         | "82028281 0103022305"
+}
+
+test "a malformed response doesn't bring out the PIN, whichever command carries it" (
+  flaw: Flaw,
+  coding: Coding,
+  framing: Framing,
+) {
+  for hiding in Hiding.all {
+    for instruction in hex("10 12 14 15 C2 F2") {
+      for is_refused in [false, true] {
+        var out = Wire()
+        out.send(0x10, [0xff], 0x9100, framing)
+        out.notice(coding, 0x9100, framing)
+        if hiding.asked is some(details) { out.prompt(hex("{details} 8D00 91020404"), framing) }
+        sent = hex(hiding.answered) + flaw.fields(wire.text_field(pin, coding))
+        out.send(instruction, sent, if is_refused { 0x6a80 } else { 0x9000 }, framing)
+        expect not decoded(out.lines().join("\n")).contains(pin)
+      }
+    }
+  }
+}
