@@ -27,6 +27,8 @@
 ## Other rules
 - An entry is hidden if either the open prompt or its response's details say so, whichever command
   carries that response.
+- A hidden entry that can't be read is a fault. That covers any malformed TERMINAL RESPONSE at a
+  hidden prompt, and any other malformed response that has a question's details before its damage.
 - An entry is masked even if the SIM refused it or the customer went back. An empty one prints as
   `****` too. Numbers that aren't text, such as those of items and lines, aren't masked.
 - A refused command has no effect, so its prompt stays pending or open. Only well-known refusal

@@ -55,14 +55,17 @@ fn Decoder.accept(edit self, instruction: Instruction?, command: Command, lines:
   if command.ending is :prompt_pending { @pending_line = lines.last }
 }
 
+// Whether a command that can't be read as a response still seems to be one with a hidden entry.
+fn seems_hidden(command: Command, is_prompt_hidden: Bool) -> Bool {
+  (is_prompt_hidden and command.instruction == Instruction.terminal_response.code)
+    or response.questions_named(command.sent).any(named => is_prompt_hidden or named.is_hidden())
+}
+
 // A command that answers no prompt may still hold an entry that the SIM has seen and might repeat:
 // it may be a response that was refused, or one whose instruction is damaged.
-fn Decoder.look_for_entry(edit self, instruction: Instruction?, sent: [u8]) {
-  (details, given) = response.read(sent) catch _ {
-    if instruction == Instruction.terminal_response and @session.is_prompt_hidden() {
-      fail Problem.unreadable_entry
-    }
-
+fn Decoder.look_for_entry(edit self, command: Command) {
+  (details, given) = response.read(command.sent) catch _ {
+    if seems_hidden(command, @session.is_prompt_hidden()) { fail Problem.unreadable_entry }
     return
   }
 
@@ -73,6 +76,8 @@ fn Decoder.look_for_entry(edit self, instruction: Instruction?, sent: [u8]) {
 fn Decoder.apply(edit self, command: Command, lines: Lines) {
   spec is_refused = command.ending is :refused(_)
   spec announced = if command.ending is :prompt_pending { some(lines.last) } else { none }
+  spec has_unreadable_entry = not (response.read(command.sent) returns _)
+    and seems_hidden(command, (old @session).is_prompt_hidden())
 
   // A refused command, whatever it is, has no effect, and only comments are printed for it.
   claim if is_refused {
@@ -80,11 +85,11 @@ fn Decoder.apply(edit self, command: Command, lines: Lines) {
       and @pending_line == old @pending_line
       and @events.size == old @events.size + 2
       and @events[@events.size - 2..] is [:command(_, _), :refused(_, _, _)]
-      and (succeeds or command.instruction == 0x14)
+      and fails == has_unreadable_entry
   }
 
   // A restart drops the main menu and any prompt, whether that's open or still to fetch.
-  claim if not is_refused and command.instruction == 0x10 {
+  claim if not is_refused and not has_unreadable_entry and command.instruction == 0x10 {
     succeeds
       and @session.main_menu.is_empty()
       and @session.open is none
@@ -92,7 +97,7 @@ fn Decoder.apply(edit self, command: Command, lines: Lines) {
   }
 
   // A prompt can be fetched exactly when one is pending and none is open. It's then the open one.
-  claim if not is_refused and command.instruction == 0x12 {
+  claim if not is_refused and not has_unreadable_entry and command.instruction == 0x12 {
     if prompt.read(command.received) returns fetched {
       succeeds == (old @pending_line is not none and old @session.open is none)
         and (fails or @session.open == fetched and @pending_line == announced)
@@ -114,6 +119,7 @@ fn Decoder.apply(edit self, command: Command, lines: Lines) {
 
   // So does an envelope, in the main menu.
   claim if not is_refused
+      and not has_unreadable_entry
       and command.instruction == 0xc2
       and response.read_selection(command.sent) returns some(id) {
     succeeds == (old @session.open is none and @session.main_menu.any(item => item.id == id))
@@ -130,8 +136,8 @@ fn Decoder.apply(edit self, command: Command, lines: Lines) {
   // Polls, envelopes and unknown commands leave the main menu and the open prompt alone.
   claim if command.instruction is not (0x10 | 0x12 | 0x14) { @session.shows_same_as(old @session) }
 
-  // A hidden entry is remembered, whatever its command is and however that ends. A response to a
-  // hidden prompt that can't be read stops the decoding.
+  // A hidden entry is remembered, whatever its command is and however that ends. One that can't be
+  // read stops the decoding.
   claim if response.read(command.sent) returns (details, given) {
     if (old @session).hidden_entry(details, given) is some(entry) {
       @session.secrets.remember(entry)
@@ -140,15 +146,16 @@ fn Decoder.apply(edit self, command: Command, lines: Lines) {
     if command.instruction == 0x14 and (old @session).is_prompt_hidden() { fails }
   }
 
+  claim if has_unreadable_entry { fails }
   claim @session.secrets.include(old @session.secrets)
 
   instruction = Instruction.all.first_where(known => known.code == command.instruction)
   @events.push(:command(lines, instruction))
   if command.ending is :refused(status) {
     @events.push(:refused(lines, instruction, status))
-    @look_for_entry(instruction, command.sent)
+    @look_for_entry(command)
   } else {
-    if instruction != Instruction.terminal_response { @look_for_entry(instruction, command.sent) }
+    if instruction != Instruction.terminal_response { @look_for_entry(command) }
     @accept(instruction, command, lines)
   }
 }

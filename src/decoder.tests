@@ -104,6 +104,16 @@ test "the data of other commands, such as VERIFY PIN, is never printed" {
     == "# lines 1-2: skipped a command that isn't a part of the dialogue\n"
 }
 
+test "other commands at a hidden prompt aren't taken for malformed responses" {
+  other = "> 00D60000 {sized(each("34383231", "0103AABBCC FF", "8103012100"))}\n< 9000\n"
+  expect fault_of(ask_pin + other + responding(pin)) is none
+}
+
+test "a malformed response to a visible question may be refused" {
+  ask_amount = fetching("8103022300 8D02043F 91020009")
+  expect fault_of(ask_amount + responding("8103022300 8D03043530", "6A80")) is none
+}
+
 test "a prompt is fetched once it's pending, and not otherwise" {
   fetch = "> 8012000009\n< D007 8103012100 8D00 9000\n"
   pending = "> 80F2000000\n< 9109\n"

@@ -86,6 +86,18 @@ pub fn read(bytes: [u8]) -> Fields {
   Fields { list }
 }
 
+// Reads the fields that come before the first malformed one.
+pub fn read_leading(bytes: [u8]) -> Fields {
+  var list = List<Field>(), rest = bytes
+  while not rest.is_empty() {
+    (field, after) = read_first(rest) catch _ { break }
+    list.push(field)
+    rest = after
+  }
+
+  Fields { list }
+}
+
 pub fn Fields.all(self, tag: Tag) -> List<[u8]> {
   @list.filter(field => (field.tag & ~required_bit) == tag.code).map(field => field.value)
 }

@@ -54,7 +54,7 @@ pub table Problem    | message: Str {
   no_entry           | "the question was answered without an entry"
   nothing_pending    | "FETCH, but the SIM hasn't said that a prompt is pending"
   never_fetched      | "the SIM said that a prompt is pending, and the trace ends without it"
-  unreadable_entry   | "the SIM refused a hidden entry that can't be read, and so can't be masked"
+  unreadable_entry   | "a hidden entry can't be read, and so can't be masked"
 
   // Scripts
   not_utf8           | "the line isn't UTF-8"

@@ -2,7 +2,7 @@
 import ./alphabet
 import ./fields { Fields, Tag }
 import ./problem { Problem }
-import ./prompt { Details }
+import ./prompt { Details, Kind }
 
 const selection_tag: u8 = 0xd3
 
@@ -38,6 +38,14 @@ pub fn read(bytes: [u8]) -> (Details, Response) {
   details = prompt.read_details(found)
   text: Text? = if found.one(:text) is some(value) { alphabet.read_text(value) } else { none }
   (details, Response { declined: read_reason(found), item_id: read_item_id(found), text })
+}
+
+// The questions that a malformed response seems to answer, going by the fields that can be read.
+pub fn questions_named(bytes: [u8]) -> List<Details> {
+  fields.read_leading(bytes).all(:details).filter_map(value => match value {
+    [number, kind, qualifier] if kind == Kind.question.code => Details { number, kind, qualifier }
+    else => none
+  })
 }
 
 // Reads an ENVELOPE. Returns none if it's about something other than opening an item.
