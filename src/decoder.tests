@@ -43,6 +43,15 @@ test "a refused entry is masked too, and its prompt stays open" {
     == asked + "# lines 5-6: the SIM refused TERMINAL RESPONSE (93 00, busy)\nPhone: back\n" + shown
 }
 
+// The SIM is busy at the first part of a chain, which ends with the PIN's first digit.
+const interrupted = "> 90140000 {sized("8103022304 830100 8D050434")}\n< 9300\n"
+
+test "an entry that's refused partway through its chain can be sent again" {
+  refusal = "# lines 5-6: the SIM refused TERMINAL RESPONSE (93 00, busy)\n"
+  expect decoded(ask_pin + interrupted + responding(pin) + showing("is 4821"))
+    == asked + refusal + entered + shown
+}
+
 test "nothing is printed after a hidden entry that can't be read" {
   cut = "8103022304 830100 8D060434383231"
   expect decoded(ask_pin + responding(cut) + showing("is 4821"))
