@@ -47,7 +47,16 @@ table Ending | status: u16 {
   refused    | 0x9300
 }
 
-type Step { action: Action, ending: Ending = :done, coding: Coding = :gsm, framing: Framing }
+// Earlier attempts at a command. Each number picks the exchange at which the SIM refuses one.
+type FalseStarts = List<u8> where it.size <= 3
+
+type Step {
+  action: Action,
+  ending: Ending = :done,
+  coding: Coding = :gsm,
+  framing: Framing,
+  false_starts: FalseStarts = [],
+}
 
 table Action.title(self) -> Str {
   :restart                       => "TERMINAL PROFILE"
@@ -123,7 +132,7 @@ type Model {
 fn Model.say(edit self, line: Str) { @unmasked.add("{line}\n") }
 
 fn Model.transmit(edit self, step: Step) {
-  Step { action, ending, coding, framing } = step
+  Step { action, ending, coding, framing, false_starts: _ } = step
   status = ending.status
   match action {
     :restart => @wire.send(0x10, hex("FFFF"), status, framing)
@@ -185,7 +194,17 @@ fn Model.carry_out(edit self, action: Action, place: Str) {
   }
 }
 
+fn Model.start_falsely(edit self, step: Step, pick: u8) {
+  before = @wire.messages.size
+  @transmit(step)
+  @wire.interrupt(before / 2 + pick % ((@wire.messages.size - before) / 2))
+  place = "# lines {before + 1}-{@wire.messages.size}"
+  @say("{place}: {step.action.title()}")
+  @say("{place}: the SIM refused {step.action.title()} (93 00, busy)")
+}
+
 fn Model.run(edit self, step: Step) {
+  for pick in step.false_starts { @start_falsely(step, pick) }
   first = @wire.messages.size + 1
   @transmit(step)
   last = @wire.messages.size
@@ -256,6 +275,22 @@ test "a conversation decodes as the model says, even if its last step breaks the
 
 const echoes: Labels = [:plain_echo, :twi_echo]
 const pin_choice = Choice { goes_back: false, id: 1, entry: :long, pin: :pin }
+
+test "a PIN can be sent again, at whichever parts its earlier attempts were refused" (
+  first: u8,
+  second: u8,
+  choice: Choice,
+  coding: Coding,
+) {
+  for part_size in 1..=24 {
+    var model = Model {}
+    model.run(plainly(:poll, :announces))
+    model.run(plainly(:fetch(:pin_question(:plain_echo))))
+    framing = Framing { part_size }
+    model.run(Step { action: :respond(choice), coding, framing, false_starts: [first, second] })
+    expect model.decoded() == model.printed()
+  }
+}
 
 const actions: List<Action> = [
   :restart,

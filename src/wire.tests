@@ -91,6 +91,12 @@ pub fn Wire.receive(edit self, instruction: u8, data: [u8], status: u16, framing
   }
 }
 
+// The SIM is busy at this exchange, counting from 0, so the later ones never happen.
+pub fn Wire.interrupt(edit self, exchange: Size) {
+  @messages.truncate(2 * exchange + 1)
+  @messages.push(('<', [0x93, 0x00]))
+}
+
 pub fn line_of(direction: Char, bytes: [u8]) -> Text {
   "{direction} {bytes.map(byte => Int(byte).hex(2)).join(" ")}"
 }
