@@ -29,6 +29,8 @@
   carries that response.
 - A hidden entry that can't be read is a fault. That covers any malformed TERMINAL RESPONSE at a
   hidden prompt, and any other malformed response that has a question's details before its damage.
+- If the SIM refuses a response to a hidden prompt partway, that's no fault so long as the phone
+  sends it again, beginning with the same bytes, before it restarts or the trace ends.
 - An entry is masked even if the SIM refused it or the customer went back. An empty one prints as
   `****` too. Numbers that aren't text, such as those of items and lines, aren't masked.
 - A refused command has no effect, so its prompt stays pending or open. Only well-known refusal

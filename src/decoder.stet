@@ -9,22 +9,37 @@ import ./secrets { Secrets }
 import ./session { Session }
 import ./trace { Lines }
 
+// The data of a refused response to a hidden prompt, if it can't be read. It may be just the start
+// of a chain, so it's only a fault if the phone doesn't send it again with the rest.
+data Fragment { line: Int, sent: List<u8> }
+
+fn Fragment.fault(self) -> Fault { Fault { line: @line, problem: :unreadable_entry } }
+
 type Decoder {
   joiner: Joiner = Joiner(),
   session: Session = Session(),
   events: List<Event> = [],
   first_line: Int = 0,        // Where the latest command began.
   pending_line: Int? = none,  // Where the SIM announced a prompt that hasn't been fetched yet.
+  fragment: Fragment? = none,
 }
   claim not @session.secrets.is_incomplete
+  claim @fragment is none or @session.is_prompt_hidden()
 
   // The session is always what a reader of the events would expect.
   claim dialogue.is_coherent(@events)
   claim @session.open?.prompt == dialogue.on_screen(@events)
   claim @session.main_menu == dialogue.main_menu_after(@events)
 
+fn instruction_of(command: Command) -> Instruction? {
+  Instruction.all.first_where(known => known.code == command.instruction)
+}
+
 // The SIM carried out this command.
 fn Decoder.accept(edit self, instruction: Instruction?, command: Command, lines: Lines) {
+  proved require @fragment is none
+    or instruction is not some(:terminal_profile | :terminal_response)
+
   match instruction {
     some(:terminal_profile) => {
       @session.restart()
@@ -63,21 +78,46 @@ fn seems_hidden(command: Command, is_prompt_hidden: Bool) -> Bool {
 
 // A command that answers no prompt may still hold an entry that the SIM has seen and might repeat:
 // it may be a response that was refused, or one whose instruction is damaged.
-fn Decoder.look_for_entry(edit self, command: Command) {
+fn Decoder.look_for_entry(edit self, command: Command, line: Int) {
   (details, given) = response.read(command.sent) catch _ {
-    if seems_hidden(command, @session.is_prompt_hidden()) { fail Problem.unreadable_entry }
+    is_response = command.instruction == Instruction.terminal_response.code
+    if is_response and command.ending is :refused(_) and @session.is_prompt_hidden() {
+      if @fragment is none { @fragment = Fragment { line, sent: command.sent } }
+    } else if seems_hidden(command, @session.is_prompt_hidden()) {
+      fail Problem.unreadable_entry
+    }
+
     return
   }
 
   @session.note_entry(details, given)
 }
 
+// Drops the fragment if this command sends it again, and fails if the phone has given up on it.
+fn Decoder.check_resend(edit self, command: Command) {
+  fragment = @fragment else return
+  is_refused = command.ending is :refused(_)
+  match instruction_of(command) {
+    some(:terminal_response) if command.sent.starts_with(fragment.sent) => @fragment = none
+    some(:terminal_response) if is_refused and fragment.sent.starts_with(command.sent) => {}
+    some(:terminal_response) => fail fragment.fault()
+    some(:terminal_profile | :fetch) if not is_refused => fail fragment.fault()
+    else => {}
+  }
+}
+
 // The claims give instructions by their codes in README.md, and not by the program's table.
 fn Decoder.apply(edit self, command: Command, lines: Lines) {
+  proved require @fragment is none
+    or command.ending is :refused(_)
+    or command.instruction is not (0x10 | 0x14)
+
   spec is_refused = command.ending is :refused(_)
   spec announced = if command.ending is :prompt_pending { some(lines.last) } else { none }
   spec has_unreadable_entry = not (response.read(command.sent) returns _)
     and seems_hidden(command, (old @session).is_prompt_hidden())
+  spec may_be_resent =
+    is_refused and command.instruction == 0x14 and (old @session).is_prompt_hidden()
 
   // A refused command, whatever it is, has no effect, and only comments are printed for it.
   claim if is_refused {
@@ -85,7 +125,7 @@ fn Decoder.apply(edit self, command: Command, lines: Lines) {
       and @pending_line == old @pending_line
       and @events.size == old @events.size + 2
       and @events[@events.size - 2..] is [:command(_, _), :refused(_, _, _)]
-      and fails == has_unreadable_entry
+      and fails == (has_unreadable_entry and not may_be_resent)
   }
 
   // A restart drops the main menu and any prompt, whether that's open or still to fetch.
@@ -137,25 +177,31 @@ fn Decoder.apply(edit self, command: Command, lines: Lines) {
   claim if command.instruction is not (0x10 | 0x12 | 0x14) { @session.shows_same_as(old @session) }
 
   // A hidden entry is remembered, whatever its command is and however that ends. One that can't be
-  // read stops the decoding.
+  // read stops the decoding, or else leaves a fragment that has to be sent again.
   claim if response.read(command.sent) returns (details, given) {
     if (old @session).hidden_entry(details, given) is some(entry) {
       @session.secrets.remember(entry)
     }
   } else {
-    if command.instruction == 0x14 and (old @session).is_prompt_hidden() { fails }
+    if command.instruction == 0x14 and (old @session).is_prompt_hidden() { has_unreadable_entry }
   }
 
-  claim if has_unreadable_entry { fails }
+  claim if has_unreadable_entry and not may_be_resent { fails }
+  claim if has_unreadable_entry and may_be_resent and old @fragment is none {
+    @fragment is some(kept) and kept.sent == command.sent
+  } else {
+    @fragment == old @fragment
+  }
+
   claim @session.secrets.include(old @session.secrets)
 
-  instruction = Instruction.all.first_where(known => known.code == command.instruction)
+  instruction = instruction_of(command)
   @events.push(:command(lines, instruction))
   if command.ending is :refused(status) {
     @events.push(:refused(lines, instruction, status))
-    @look_for_entry(command)
+    @look_for_entry(command, lines.first)
   } else {
-    if instruction != Instruction.terminal_response { @look_for_entry(command) }
+    if instruction != Instruction.terminal_response { @look_for_entry(command, lines.first) }
     @accept(instruction, command, lines)
   }
 }
@@ -180,6 +226,10 @@ spec fn forgets_nothing(known: Secrets, events: [Event]) -> Bool {
   }
 }
 
+spec fn holds(fragment: Fragment?, sent: [u8]) -> Bool {
+  fragment is some(kept) and sent.is_prefix_of(kept.sent)
+}
+
 fn Decoder.add(edit self, pair: Exchange, at: Lines) {
   // Each exchange is joined, and no fault is passed over.
   claim Joiner.add.calls.size == 1, Joiner.add(pair: pair) called
@@ -200,6 +250,27 @@ fn Decoder.add(edit self, pair: Exchange, at: Lines) {
       and identical(@session, old @session)
       and @pending_line == old @pending_line)
 
+  // Every byte of a hidden entry that can't be read is kept, until a response that begins with
+  // those bytes has given up its entry.
+  claim if succeeds {
+    every Joiner.add(_, _) returned joined {
+      if joined is some(command)
+          and not (response.read(command.sent) returns _)
+          and seems_hidden(command, (old @session).is_prompt_hidden()) {
+        holds(@fragment, command.sent)
+      }
+    }
+  }
+
+  claim if succeeds and old @fragment is some(earlier) and not holds(@fragment, earlier.sent) {
+    any Joiner.add(_, _) returned joined {
+      joined is some(command)
+        and earlier.sent.is_prefix_of(command.sent)
+        and response.read(command.sent) returns (_, given)
+        and if given.text is some(entry) { @session.secrets.remember(entry) }
+    }
+  }
+
   claim if succeeds { has_every_entry(@session.secrets) }
   claim @session.secrets.include(old @session.secrets), (old @events).is_prefix_of(@events)
   claim forgets_nothing(@session.secrets, @events)
@@ -207,13 +278,17 @@ fn Decoder.add(edit self, pair: Exchange, at: Lines) {
   if @joiner.is_between_commands() { @first_line = at.first }
   joined = @joiner.add(pair) catch problem { fail Fault { line: at.first, problem } }
   command = joined else return
+  @check_resend(command)
   @apply(command, Lines { first: @first_line, last: at.last }) catch problem {
     fail Fault { line: @first_line, problem }
   }
 }
 
 fn Decoder.read(edit self, text: [u8]) {
-  claim if succeeds { Decoder.add never failed and @joiner.is_between_commands() }
+  claim if succeeds {
+    Decoder.add never failed and @joiner.is_between_commands() and @fragment is none
+  }
+
   claim if succeeds { has_every_entry(@session.secrets) }
   claim forgets_nothing(@session.secrets, @events)
 
@@ -221,6 +296,8 @@ fn Decoder.read(edit self, text: [u8]) {
   if not @joiner.is_between_commands() {
     fail Fault { line: @first_line, problem: :unfinished_command }
   }
+
+  if @fragment is some(fragment) { fail fragment.fault() }
 }
 
 // The dialogue as far as the trace's first fault. The events aren't masked yet, so they're private.

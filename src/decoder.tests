@@ -52,6 +52,25 @@ test "an entry that's refused partway through its chain can be sent again" {
     == asked + refusal + entered + shown
 }
 
+test "polls, refusals and other commands may come before the entry is sent again" {
+  between = each("> 80F2000000\n< 9000\n", "> 8010000001FF\n< 9300\n", "> 00A4000001 3F\n< 9000\n")
+  output = decoded(ask_pin + interrupted + between + responding(pin) + showing("is 4821"))
+  expect output.ends_with(entered + shown)
+}
+
+test "a part of an entry is a fault, unless the same entry is sent again" {
+  instead = each(
+    "",
+    interrupted.replace("050434", "050439") + responding(pin),
+    responding("8103022304 830100", "9300"),
+    responding("8103022304 830111"),
+    responding(pin.replace("34383231", "39393939")),
+    "> 8010000001FF\n< 9000\n" + ask_pin + responding(pin),
+  )
+
+  expect fault_of(ask_pin + interrupted + instead) == Fault { line: 5, problem: :unreadable_entry }
+}
+
 test "nothing is printed after a hidden entry that can't be read" {
   cut = "8103022304 830100 8D060434383231"
   expect decoded(ask_pin + responding(cut) + showing("is 4821"))
