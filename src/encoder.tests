@@ -6,7 +6,7 @@ fn encoded(script: Str, buffer: Buffer = 255) -> Text {
 
 test "the phone polls for a script's first prompt, and both sides keep to the buffer" {
   expect encoded("SIM: show \"Hi\"\nPhone: ok", 10).lines() == [
-    "> 80 F2 00 00 00",
+    "> 80 F2 00 00 0A",
     "< 91 10",
     "> 80 12 00 00 0A",
     "< D0 0E 81 03 01 21 80 82 02 81 61 06",

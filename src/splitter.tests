@@ -16,7 +16,7 @@ test "a long command goes in a chain" {
   expect trace.write(send(:envelope, [0xa, 0xb, 0xc], :prompt_pending(9), 2))
     == "> 90 C2 00 00 02 0A 0B\n< 90 00\n> 80 C2 00 00 01 0C\n< 91 09\n"
   expect trace.write(send(:envelope, [0xa, 0xb], :done, 2)) == "> 80 C2 00 00 02 0A 0B\n< 90 00\n"
-  expect trace.write(send(:status, [], :done, 2)) == "> 80 F2 00 00 00\n< 90 00\n"
+  expect trace.write(send(:status, [], :done, 2)) == "> 80 F2 00 00 02\n< 90 00\n"
 }
 
 test "a long prompt is fetched in parts" {
