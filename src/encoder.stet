@@ -78,9 +78,7 @@ pub fn encode(text: [u8]) -> List<Turn> {
 }
 
 pub fn Turn.exchanges(self, buffer: Buffer) -> List<Exchange> {
-  claim every pair in result {
-    pair.request.data().size <= buffer and pair.reply.data.size <= buffer
-  }
+  claim every pair in result { pair.fits(buffer) }
 
   // The parts hold all of the phone's data and all of the next prompt, in order.
   claim result.flat_map(pair => pair.request.data()) == @data

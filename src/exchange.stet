@@ -30,6 +30,15 @@ pub type Status = done | prompt_pending(u8) | more(u8) | wrong_length(u8) | refu
 pub data Reply { data: List<u8>, status: Status }
 pub data Exchange { request: Request, reply: Reply }
 
+// Whether neither side sends more data than the buffer holds, and the phone asks for no more.
+pub spec fn Exchange.fits(self, buffer: Int) -> Bool {
+  @reply.data.size <= buffer and match @request.body {
+    :asks(0) => 256 <= buffer
+    :asks(length) => length <= buffer
+    :sends(part) | :sends_part(part) => part.size <= buffer
+  }
+}
+
 pub fn read_request(bytes: [u8]) -> Request {
   [class, instruction, p1, p2, length, ..] = bytes else fail Problem.short_request
   header = Header { class: class & ~chaining_bit, instruction, p1, p2 }

@@ -54,11 +54,9 @@ fn decode(input: [u8], options: DecodeOptions) {
 }
 
 fn encode(input: [u8], options: EncodeOptions) {
-  // No message that's written has more data than the buffer that the user asked for.
+  // No message that's written carries or asks for more data than the user's buffer holds.
   claim before trace.write(exchanges) {
-    every pair in exchanges {
-      pair.request.data().size <= options.buffer and pair.reply.data.size <= options.buffer
-    }
+    every pair in exchanges { pair.fits(options.buffer) }
   }
 
   turns = encoder.encode(input)

@@ -18,9 +18,7 @@ pub fn send(
   status: Status,
   buffer: Buffer,
 ) -> List<Exchange> {
-  claim every pair in result {
-    pair.request.data().size <= buffer and pair.reply.data.is_empty()
-  }
+  claim every pair in result { pair.fits(buffer) and pair.reply.data.is_empty() }
 
   claim result.flat_map(pair => pair.request.data()) == data
 
