@@ -21,7 +21,7 @@
 3. A retry with a corrected length is the same command: it adds nothing and loses nothing.
 4. The phone starts every exchange. A trace that breaks the protocol is reported with its line,
    and never crashes the program.
-5. No encoded message carries more data than the phone's buffer holds.
+5. No encoded message carries or asks for more data than the phone's buffer holds.
 6. An encoded script decodes to the same dialogue, whatever the size of the buffer.
 
 ## Other rules

@@ -24,9 +24,8 @@ pub fn send(
 
   header = header_of(instruction)
   if data.is_empty() {
-    return [
-      Exchange { request: Request { header, body: :asks(0) }, reply: Reply { data: [], status } },
-    ]
+    poll = Request { header, body: :asks(u8(buffer)) }
+    return [Exchange { request: poll, reply: Reply { data: [], status } }]
   }
 
   var exchanges = List<Exchange>(), rest = data
