@@ -20,3 +20,5 @@ expect_quick() {
 }
 
 expect_quick 5 255 40000 240
+expect_quick 5 1000 4 65000      # Many lengths, and the longest texts.
+expect_quick 30000 30020 6 65000 # A few very long entries.
