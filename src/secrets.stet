@@ -5,13 +5,23 @@
 pub const mask: Str = "****"
 const mask_chars: List<Char> = mask.char_list()
 
-// `sizes` lets a search try one slice for each size, however many entries there are.
+// A long entry is only looked for where a text has this many of its first characters.
+const head_size = 8
+
+// The sizes let a search try one slice for each size, however many entries there are.
 pub type Secrets {
   entries: Set<List<Char>> = Set(),
-  sizes: List<Size> = [],
+  short_sizes: List<Size> = [],
+  long_sizes: Map<List<Char>, List<Size>> = Map(),  // By the entries' heads.
   pub readonly is_incomplete: Bool = false,
 }
-  claim every entry in @entries { entry.size > 0 and @sizes.has(entry.size) }
+  claim every entry in @entries {
+    if entry.size < head_size {
+      entry.size > 0 and @short_sizes.has(entry.size)
+    } else {
+      @long_sizes.get(entry[..head_size]) is some(sizes) and sizes.has(entry.size)
+    }
+  }
 
 pub fn Secrets.new() -> Secrets { Secrets {} }
 
@@ -36,7 +46,12 @@ pub fn Secrets.add(edit self, entry: Str) {
 
   chars = entry.char_list()
   if chars.is_empty() { return }
-  @sizes.push_unique(chars.size)
+  if chars.size < head_size {
+    @short_sizes.push_unique(chars.size)
+  } else {
+    @long_sizes.get_or_insert(chars[..head_size], []).push_unique(chars.size)
+  }
+
   @entries.add(chars)
 }
 
@@ -51,10 +66,26 @@ fn Secrets.longest_at(self, text: [Char], at: Size) -> Size {
   claim result == 0 or @has(text[at..at + result])
   claim every end in at + result + 1..=text.size { not @has(text[at..end]) }
 
+  short = @longest_among(@short_sizes, text, at)
+  if text.size - at < head_size { return short }
+  sizes = @long_sizes.get(text[at..at + head_size]) else return short
+  max(short, @longest_among(sizes, text, at))
+}
+
+// The same, for just the entries with these sizes.
+fn Secrets.longest_among(self, sizes: [Size], text: [Char], at: Size) -> Size {
+  require at <= text.size
+
+  claim at + result <= text.size
+  claim result == 0 or @has(text[at..at + result])
+  claim every end in at + result + 1..=text.size {
+    if @has(text[at..end]) { not sizes.has(end - at) }
+  }
+
   var longest: Size = 0
-  for index, size in @sizes {
+  for index, size in sizes {
     invariant every end in at + longest + 1..=text.size {
-      if @has(text[at..end]) { not @sizes[..index].has(end - at) }
+      if @has(text[at..end]) { not sizes[..index].has(end - at) }
     }
 
     if longest < size <= text.size - at and @entries.has(text[at..at + size]) { longest = size }

@@ -16,6 +16,11 @@ test "entries that overlap or hold each other leave no part showing" {
   expect masked("a11111b", ["1111"]) == "a****b"
 }
 
+test "an entry of any length is masked, at the end of a text too" {
+  entry = "0123456789abcdef"[..each(1..=16)]
+  expect masked("{entry}, {entry}", [entry, "01234567x", "0x"]) == "****, ****"
+}
+
 // With so few letters, entries often occur and overlap.
 type Letter = a | b | c
 

@@ -3,7 +3,7 @@
 set -eu
 
 # Tries a PIN of each length from $1 to $2, and then shows $3 notices of $4 characters.
-# Decoding takes under a second. It took a minute when each length was tried at each character.
+# Decoding takes about a second, so the limit leaves room for a slow machine.
 expect_quick() {
   awk -v shortest="$1" -v longest="$2" -v notices="$3" -v size="$4" 'BEGIN {
     for (n = 1; n <= longest; n++) {
