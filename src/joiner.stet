@@ -90,6 +90,12 @@ pub fn Joiner.add(edit self, pair: Exchange) -> Command? {
     }
   }
 
+  // A command goes on for exactly as long as either side has more to send, or a retry is due.
+  claim if succeeds and pair.reply.status is not :refused(_) {
+    (result is none)
+      == (pair.request.body is :sends_part(_) or pair.reply.status is :more(_) | :wrong_length(_))
+  }
+
   @due.check(pair.request)
   outcome = outcome_of(pair)
   if @due is :new_command { @instruction = pair.request.header.instruction }
