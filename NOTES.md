@@ -3,6 +3,16 @@
 ## Open questions
 - **What are the protocol's exact bytes?** SPEC.md gives none. The program uses a subset of the
   public SIM Toolkit protocol, which README.md sets out. It hasn't met a trace from the operator.
+  These are the choices that such a trace is likeliest to contradict:
+  - **Can `6C XX` correct a command that carries data?** That's a fault here. If it can, what does
+    the phone send next?
+  - **Can the middle of a chain announce a prompt?** Here that `91 XX` counts as `90 00`, so a FETCH
+    is a fault unless the last part announces it too. It could be kept as pending instead.
+  - **May a refused GET RESPONSE be repeated?** Here the phone has to begin again with FETCH.
+  - **Does any phone fill packed text with zeros?** A PIN of seven digits then reads as ending in
+    `@`, and isn't masked where the SIM repeats it. Both readings could be masked instead.
+  - **Are there other codings?** A USSD reply in coding 0F, or a label that's padded with FF, is a
+    fault here.
 - **Should a PIN be masked where it turns up in other text?** The program takes "all decoded
   output" at its word, so it masks a hidden entry in every text of the trace, earlier or later. If
   the PIN is 2000, then "GHS 2000" prints as "GHS ****", and a reader who knows the amount can work
@@ -39,7 +49,7 @@
   printed, and nor is the data that the SIM returns to anything but FETCH.
 - The counts in `61 XX` and `91 XX` are hints, and a reply may be shorter than was asked for. A lost
   part shows up as a field whose length doesn't fit.
-- A `91 XX` in the middle of a chain counts as `90 00`. Only its last part can announce a prompt.
+- Lines end with LF or CR LF. A lone CR doesn't end a line, so it doesn't end a comment either.
 - A response has to repeat the open prompt's number, type and qualifier.
 - A trace may end with a prompt unanswered, but not in the middle of a command or with a prompt
   still to fetch. That last fault leaves the texts showing, since every command has been read.

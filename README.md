@@ -29,8 +29,8 @@ The first example prints:
 - `encode --buffer BYTES` sets the most data in one message, from 1 to 255 (the default). Headers
   and status bytes don't count. **A script and its trace hold the real PIN.**
 - The exit code is 1 for a fault in the input, and 2 for a wrong command line or a failed read or
-  write. A fault is reported by its line, and never quotes the input. `decode` prints the dialogue
-  up to the fault, and `encode` prints nothing.
+  write, or 141 if the reader of a pipe goes away. A fault is reported by its line, and never quotes
+  the input. `decode` prints the dialogue up to the fault, and `encode` prints nothing.
 - If a fault stops `decode`, **every text is printed as `"****"`**, since one of them may hold an
   entry that wasn't reached. To read them anyway, decode just the lines before the faulty command,
   as in `head -n 21 FILE | out/simmenu decode`. That masks only the entries in those lines.
@@ -64,7 +64,7 @@ any data, and then a status:
 |-|-|
 | `90 00` | is done, or sends its next part |
 | `61 XX` or `9F XX` | gets more, by GET RESPONSE (C0) |
-| `6C XX` | repeats its request with length XX |
+| `6C XX` | repeats its request with length XX. Only a request with no data can be corrected |
 | `91 XX` | collects a prompt by FETCH (12), and answers it by TERMINAL RESPONSE (14) |
 | any other `62` to `6F`, or `90` to `9E` | has been refused, which is printed as a comment |
 
@@ -79,7 +79,7 @@ plain list. The top bit of these tags is ignored, and other fields are skipped.
 | 01 | The prompt's number, type and qualifier. The types are 21 `show`, 23 `ask`, 24 `menu` and 25 `main-menu`. For `ask`, bit 0x04 of the qualifier hides the entry, and bit 0x01 allows more than digits |
 | 03 | The result: 00 to 0F for success, 10 `cancel`, 11 `back`, 12 `timeout`, 13 `help`, or else `unable` |
 | 05 | A title, in the GSM alphabet, or in UCS-2 after a byte 80 |
-| 0D | A text, after its coding: 00 for packed GSM, 04 for GSM or 08 for UCS-2 |
+| 0D | A text, after its coding: 00 for packed GSM, 04 for GSM or 08 for UCS-2. In packed text, a carriage return fills seven spare bits |
 | 0F | An item's number, and its label, coded as a title is |
 | 10 | The selected item's number |
 | 11 | The least and greatest length of an entry |
@@ -93,7 +93,8 @@ with the bytes on standard output. They take a prompt or a response to be what t
 from its fields.
 - **Every hidden entry is remembered** to the end of the trace, even if its response was refused or
   came in another command. An entry is hidden if the open prompt or its response's details say so.
-  A response to a hidden prompt that can't be read stops the decoding.
+  A response to a hidden prompt that can't be read is a fault, unless it was refused and a readable
+  one then begins with the same bytes.
 - **Every printed text is masked,** with the entries of the whole trace. `decode` prints its events
   and nothing else, and an event prints the same whatever characters the masking hides.
 - Masking puts one `****` in place of each run of characters that belong to entries, however they
@@ -104,28 +105,36 @@ from its fields.
 - **A refused command** of any kind leaves the main menu, the open prompt and the pending one as
   they were. **A restart** drops all three. Polls, envelopes and unknown commands leave the first
   two alone, and take back no pending prompt. A readable prompt is fetched exactly when one is
-  pending and none is open.
+  pending and none is open. A restart, a fetch or an envelope is still a fault if its data is a
+  hidden entry that can't be read.
 - Joining keeps every byte once, in order, with the first exchange's instruction and the last one's
   status. Asking for a wrong length and **retrying** gives the same command as asking for the right
   one. Each joined command is applied once, and an exchange that completes none adds no event.
-- No message that `encode` makes has more data than **`--buffer`** allows, and the parts hold every
-  byte of a command or a prompt, in order.
+- A command ends exactly when it's refused, or when no part and no retry is still to come.
+- No message that `encode` makes carries or asks for more data than **`--buffer`** allows, and the
+  parts hold every byte of a command or a prompt, in order.
 - A field reads back as it was written.
-- No input makes the program panic. It can run out of memory, since it holds the whole input: a
-  trace of 570 MB took 1.6 GB and 7 seconds.
+- No input makes the program panic. It can run out of memory, since it holds the whole input and the
+  whole dialogue: a trace of 570 MB took 1.6 GB and 7 seconds.
 
 **Only tested**
 - Reading and writing the lines of traces and scripts, statuses, alphabets, prompts and responses.
-  So finding an entry or an item's number in a message's bytes is only tested.
+  So finding an entry or an item's number in a message's bytes is only tested, and so is recognizing
+  a malformed response by its details.
+- That a valid trace is accepted. The proofs about joining cover the exchanges that aren't faults.
 - The wording and escaping of the printed lines, that the phone starts every exchange, and which
   fault is reported at which line. A fault holds only a line number and a fixed sentence.
-- Whole conversations against a model that shares none of the program's logic. They have refusals,
-  polls, skipped commands, restarts, chains, retries and all three codings.
+- Whole conversations against a model that shares none of the program's logic. They have refusals at
+  any exchange, polls, skipped commands, restarts, chains, retries and all three codings.
 - That a damaged trace doesn't bring out a PIN that's shown both before and after its entry. The
-  tests lose, repeat, cut and turn round each line, and flip each bit.
+  tests lose, repeat, cut and turn round each line, flip each bit, and put malformed responses in
+  each kind of command.
 - That a script decodes to its own dialogue, whatever the buffer and the retries.
 
 **Not guaranteed**
 - Messages have no checksum. Damage that changes or removes an entry can leave a valid trace, and
   the true PIN then isn't masked where the SIM shows it. A copy of a PIN that's damaged or reworded
-  isn't masked either.
+  isn't masked either, and nor is a PIN whose chain was refused and then sent again with other digits
+  in the part that hadn't been sent.
+- Masking is slow on a text that keeps repeating the first eight characters of long entries. With
+  entries of 255 lengths that begin with a run of ones, each notice of 65,000 ones took a second.
