@@ -1,28 +1,7 @@
 # Notes
 
 ## Open questions
-- **What are the protocol's exact bytes?** SPEC.md gives none. The program uses a subset of the
-  public SIM Toolkit protocol, which README.md sets out. It hasn't met a trace from the operator.
-  These are the choices that such a trace is likeliest to contradict:
-  - **Can `6C XX` correct a command that carries data?** That's a fault here. If it can, what does
-    the phone send next?
-  - **Can the middle of a chain announce a prompt?** Here that `91 XX` counts as `90 00`, so a FETCH
-    is a fault unless the last part announces it too. It could be kept as pending instead.
-  - **May a refused GET RESPONSE be repeated?** Here the phone has to begin again with FETCH.
-  - **Does any phone fill packed text with zeros?** A PIN of seven digits then reads as ending in
-    `@`, and isn't masked where the SIM repeats it. Both readings could be masked instead.
-  - **Are there other codings?** A USSD reply in coding 0F, or a label that's padded with FF, is a
-    fault here.
-- **Should a PIN be masked where it turns up in other text?** The program takes "all decoded
-  output" at its word, so it masks a hidden entry in every text of the trace, earlier or later. If
-  the PIN is 2000, then "GHS 2000" prints as "GHS ****", and a reader who knows the amount can work
-  out the PIN. A PIN that the SIM has reworded, as in "20 00", isn't recognized.
-- **Should a faulty trace still show its texts?** Decoding stops at a fault, since past it the
-  program can't know which entries were hidden. An earlier text may hold one of those, so every text
-  is masked whole. That keeps rule 1, but makes a fault harder to look into.
-- **Can messages have a checksum?** Without one, rule 1 has a limit. If damage changes or removes an
-  entry and leaves the trace valid, the true one isn't recognized in other texts. Nor is a copy of
-  it that was itself damaged.
+None.
 
 ## Rules that must always hold
 1. What I enter at a hidden prompt never shows in decoded output or in an error message, even if
@@ -43,8 +22,12 @@
   sends it again, beginning with the same bytes, before it restarts or the trace ends.
 - An entry is masked even if the SIM refused it or the customer went back. An empty one prints as
   `****` too. Numbers that aren't text, such as those of items and lines, aren't masked.
+- An entry is masked wherever its exact characters appear in a text of the trace, earlier or later,
+  even inside an amount. A reworded one, such as "48 21", isn't.
 - A refused command has no effect, so its prompt stays pending or open. Only well-known refusal
   statuses are printed, since a reply that was cut short may end in a PIN.
+- These are faults: `6C XX` to a command with data, a FETCH that was announced only in the middle of
+  a chain, and repeating a refused GET RESPONSE, where the phone has to begin again with FETCH.
 - Commands outside the dialogue, such as VERIFY PIN, are skipped with a comment. Their data is never
   printed, and nor is the data that the SIM returns to anything but FETCH.
 - The counts in `61 XX` and `91 XX` are hints, and a reply may be shorter than was asked for. A lost

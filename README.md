@@ -54,11 +54,11 @@ begins a comment. Texts may have `\"`, `\\`, `\n` and `\u{20b5}` in them.
 | `Phone: back`, `cancel`, `timeout`, `help` or `unable` | Declines a prompt |
 
 ## Traces
-The protocol is a subset of the SIM Toolkit's. Each line is one message in hex, after `>` for the
-phone or `<` for the SIM, and `#` begins a comment. The phone sends a class, an instruction, two
-parameters, a length and any data. With no data, the length is the most that it wants back, and 00
-means 256. Bit 0x10 of the class says that another part of the command follows. The SIM replies with
-any data, and then a status:
+The protocol is this subset of the SIM Toolkit's, with no checksum. Each line is one message in hex,
+after `>` for the phone or `<` for the SIM, and `#` begins a comment. The phone sends a class, an
+instruction, two parameters, a length and any data. With no data, the length is the most that it
+wants back, and 00 means 256. Bit 0x10 of the class says that another part of the command follows.
+The SIM replies with any data, and then a status:
 
 | Status | The phone then |
 |-|-|
@@ -132,6 +132,9 @@ from its fields.
 - That a script decodes to its own dialogue, whatever the buffer and the retries.
 
 **Not guaranteed**
+- **A mask inside a number that the reader knows can give the PIN away.** If the PIN is 2000, then
+  "GHS 2000" prints as "GHS ****". So test PINs should differ from the amounts and phone numbers in
+  use.
 - Messages have no checksum. Damage that changes or removes an entry can leave a valid trace, and
   the true PIN then isn't masked where the SIM shows it. A copy of a PIN that's damaged or reworded
   isn't masked either, and nor is a PIN whose chain was refused and then sent again with other digits
