@@ -37,6 +37,22 @@ test "an entry is masked when the SIM repeats it in another coding" {
   expect decoded(ask_pin + responding(ucs2_pin) + showing("is 4821")) == asked + entered + shown
 }
 
+test "a packed PIN that's filled with zeros is masked both ways, and a visible entry keeps its @" {
+  trace = fetching("8103012300 8D0504 54696C6C 91020707")
+    + responding("8103012300 830100 8D0800 B71B0C268BD500")
+    + fetching("8103022304 8D0404 50494E 91020408")
+    + responding("8103022304 830100 8D0800 349C2C969BDD00")
+    + showing("PIN 4821937 or 4821937\u{0} set")
+  expect decoded(trace).lines() == [
+    `SIM:   ask "Till" digits 7-7`,
+    `Phone: enter "7700215@"`,
+    `SIM:   ask "PIN" hidden digits 4-8`,
+    "Phone: enter ****",
+    `SIM:   show "PIN **** or **** set"`,
+    "Phone: ok",
+  ]
+}
+
 test "a refused entry is masked too, and its prompt stays open" {
   go_back = responding("8103022304 830111")
   expect decoded(ask_pin + responding(pin, "9300") + go_back + showing("is 4821"))
