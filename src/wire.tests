@@ -8,15 +8,19 @@ fn is_plain(text: Str) -> Bool {
   text.bytes.all(code => code.is_letter() or code.is_digit() or " .?*#".has(code))
 }
 
-fn ucs2(text: Str) -> List<u8> {
+// The text is plain, but for any @, € or carriage return.
+pub fn gsm(text: Str) -> List<u8> { text.replace("@", "\u{0}").replace("€", "\u{1b}e").into_bytes() }
+
+pub fn ucs2(text: Str) -> List<u8> {
   var out = List<u8>()
   for char in text.chars { out.put_be16(u16(Int(char))) }
   out
 }
 
-// Seven bits for each character, lowest first. A carriage return fills seven spare bits.
-fn packed(text: Str) -> List<u8> {
-  codes = concat([text, if text.size % 8 == 7 { "\r" } else { "" }])
+// Seven bits for each code, lowest first. If seven bits are spare, they hold the fill.
+pub fn packed(text: [u8], fill: u8 = '\r') -> List<u8> {
+  var codes = copy text
+  if codes.size % 8 == 7 { codes.push(fill) }
   var out = List.filled((codes.size * 7).ceil_div(8), u8(0))
   for bit in 0..codes.size * 7 {
     out[bit / 8] |= ((codes[bit / 7] >> (bit % 7)) & 1) << (bit % 8)
