@@ -5,7 +5,8 @@ None.
 
 ## Rules that must always hold
 1. What I enter at a hidden prompt never shows in decoded output or in an error message, even if
-   the SIM repeats it or the trace is damaged.
+   the SIM repeats it or the trace is damaged. That holds whichever coding carries it or its echo,
+   and whether it's filled with zeros or a carriage return.
 2. My selection is shown as the item that I picked, from the menu that I was looking at.
 3. A retry with a corrected length is the same command: it adds nothing and loses nothing.
 4. The phone starts every exchange. A trace that breaks the protocol is reported with its line,
@@ -22,6 +23,8 @@ None.
   sends it again, beginning with the same bytes, before it restarts or the trace ends.
 - An entry is masked even if the SIM refused it or the customer went back. An empty one prints as
   `****` too. Numbers that aren't text, such as those of items and lines, aren't masked.
+- If a packed hidden entry takes a multiple of seven bytes and its last code is 00, it's masked both
+  with and without that last `@`. Every other packed text, a visible entry included, keeps its `@`.
 - An entry is masked wherever its exact characters appear in a text of the trace, earlier or later,
   even inside an amount. A reworded one, such as "48 21", isn't.
 - A refused command has no effect, so its prompt stays pending or open. Only well-known refusal

@@ -78,6 +78,12 @@ fn unpack(bytes: [u8]) -> List<u8> {
   codes
 }
 
+// The last seven bits of packed codes, if they may be spare.
+fn possible_fill(bytes: [u8]) -> u8? {
+  last = try bytes.last()
+  if bytes.size % 7 == 0 { last >> 1 } else { none }
+}
+
 fn from_ucs2(bytes: [u8]) -> Text {
   if bytes.size % 2 != 0 { fail Problem.bad_text }
   Text.from_utf16(List.filled_by(bytes.size / 2, i => u16(bytes[2 * i]) * 256 + bytes[2 * i + 1]))
@@ -106,6 +112,13 @@ pub fn read_text(bytes: [u8]) -> Text {
   if coding == gsm_coding { return from_gsm(bytes[1..]) }
   if coding == ucs2_coding { return from_ucs2(bytes[1..]) }
   fail Problem.unknown_coding
+}
+
+// Some phones fill seven spare bits with zeros, which can't be told from a last @. If the text may
+// have been filled that way, this returns it without that @.
+pub fn read_unfilled_text(bytes: [u8]) -> Text? {
+  if bytes.first() != packed_coding or possible_fill(bytes[1..]) != 0 { return none }
+  read_text(bytes).trim_suffix("@")
 }
 
 pub fn write_text(text: Str) -> List<u8> {

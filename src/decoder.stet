@@ -6,7 +6,7 @@ import ./problem { Fault, Problem }
 import ./prompt
 import ./response
 import ./secrets { Secrets }
-import ./session { Session }
+import ./session { Session, is_remembered }
 import ./trace { Lines }
 
 // The data of a refused response to a hidden prompt, if it can't be read. It may be just the start
@@ -179,9 +179,7 @@ fn Decoder.apply(edit self, command: Command, lines: Lines) {
   // A hidden entry is remembered, whatever its command is and however that ends. One that can't be
   // read stops the decoding, or else leaves a fragment that has to be sent again.
   claim if response.read(command.sent) returns (details, given) {
-    if (old @session).hidden_entry(details, given) is some(entry) {
-      @session.secrets.remember(entry)
-    }
+    if (old @session).hides_entry(details) { is_remembered(given, @session.secrets) }
   } else {
     if command.instruction == 0x14 and (old @session).is_prompt_hidden() { has_unreadable_entry }
   }
@@ -209,7 +207,7 @@ fn Decoder.apply(edit self, command: Command, lines: Lines) {
 // If the command is a response whose details say that it's hidden, its entry is remembered.
 spec fn has_entry_of(known: Secrets, command: Command) -> Bool {
   if response.read(command.sent) returns (details, given) and details.say_hidden() {
-    if given.text is some(entry) { known.remember(entry) }
+    is_remembered(given, known)
   }
 }
 
@@ -267,7 +265,7 @@ fn Decoder.add(edit self, pair: Exchange, at: Lines) {
       joined is some(command)
         and earlier.sent.is_prefix_of(command.sent)
         and response.read(command.sent) returns (_, given)
-        and if given.text is some(entry) { @session.secrets.remember(entry) }
+        and is_remembered(given, @session.secrets)
     }
   }
 

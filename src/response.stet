@@ -19,7 +19,12 @@ pub table Reason | code: u8 {
   unable         | 0x20
 }
 
-pub data Response { declined: Reason? = none, item_id: u8? = none, text: Text? = none }
+pub data Response {
+  declined: Reason? = none,
+  item_id: u8? = none,
+  text: Text? = none,
+  unfilled_text: Text? = none,  // The text's other reading, if it may end in a fill of zeros.
+}
 
 fn read_reason(found: Fields) -> Reason? {
   some([code, ..]) = found.one(:outcome) else fail Problem.no_outcome
@@ -36,8 +41,13 @@ fn read_item_id(found: Fields) -> u8? {
 pub fn read(bytes: [u8]) -> (Details, Response) {
   found = fields.read(bytes)
   details = prompt.read_details(found)
-  text: Text? = if found.one(:text) is some(value) { alphabet.read_text(value) } else { none }
-  (details, Response { declined: read_reason(found), item_id: read_item_id(found), text })
+  (text, unfilled_text): (Text?, Text?) = match found.one(:text) {
+    some(value) => (alphabet.read_text(value), alphabet.read_unfilled_text(value))
+    none => (none, none)
+  }
+
+  declined = read_reason(found)
+  (details, Response { declined, item_id: read_item_id(found), text, unfilled_text })
 }
 
 // The questions that a malformed response seems to answer, going by the fields that can be read.

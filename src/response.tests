@@ -37,6 +37,6 @@ test "only a menu selection opens an item" {
 }
 
 test "any response reads back as it was written" (details: Details, response: Response, id: u8) {
-  expect read(write(details, response)) == (details, response)
+  expect read(write(details, response)) == (details, Response { ..response, unfilled_text: none })
   expect read_selection(write_selection(id)) == id
 }

@@ -66,29 +66,35 @@ pub fn Session.is_prompt_hidden(self) -> Bool {
   @open is some(open) and open.prompt.is_hidden()
 }
 
-// The hidden entry in a response, if it has one.
-pub spec fn Session.hidden_entry(self, details: Details, response: Response) -> Text? {
-  if @is_prompt_hidden() or details.say_hidden() { response.text } else { none }
+// Whether an entry in a response with these details is a hidden one.
+pub spec fn Session.hides_entry(self, details: Details) -> Bool {
+  @is_prompt_hidden() or details.say_hidden()
+}
+
+// Whether each reading of the response's entry is a secret.
+pub spec fn is_remembered(response: Response, known: Secrets) -> Bool {
+  known.remember(response.text else "") and known.remember(response.unfilled_text else "")
 }
 
 // Remembers a hidden entry, so that it's masked elsewhere, and leaves the prompt open. Either the
 // prompt or the response may have been damaged, so it's enough that one of them says it's hidden.
 pub fn Session.note_entry(edit self, details: Details, response: Response) {
   claim @shows_same_as(old self), @secrets.include(old @secrets)
-  claim if (old self).hidden_entry(details, response) is some(entry) {
-    @secrets.remember(entry)
+  claim if (old self).hides_entry(details) {
+    is_remembered(response, @secrets)
   } else {
     identical(@secrets, old @secrets)
   }
 
-  is_hidden = @is_prompt_hidden() or details.is_hidden()
-  if is_hidden and response.text is some(text) { @secrets.add(text) }
+  if not (@is_prompt_hidden() or details.is_hidden()) { return }
+  if response.text is some(text) { @secrets.add(text) }
+  if response.unfilled_text is some(text) { @secrets.add(text) }
 }
 
 // Answers the open prompt, which closes it.
 pub fn Session.answer(edit self, details: Details, response: Response) -> Answer {
   // A hidden entry becomes a secret even if its response is faulty, and no secret is forgotten.
-  claim if (old self).hidden_entry(details, response) is some(entry) { @secrets.remember(entry) }
+  claim if (old self).hides_entry(details) { is_remembered(response, @secrets) }
   claim @secrets.include(old @secrets)
   claim if succeeds and result is :entered(_) { not (old self).is_prompt_hidden() }
 

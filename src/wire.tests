@@ -9,7 +9,9 @@ fn is_plain(text: Str) -> Bool {
 }
 
 // The text is plain, but for any @, € or carriage return.
-pub fn gsm(text: Str) -> List<u8> { text.replace("@", "\u{0}").replace("€", "\u{1b}e").into_bytes() }
+pub fn gsm(text: Str) -> List<u8> {
+  text.replace("@", "\u{0}").replace("€", "\u{1b}e").into_bytes()
+}
 
 pub fn ucs2(text: Str) -> List<u8> {
   var out = List<u8>()
