@@ -66,6 +66,9 @@ fn to_gsm(text: Str) -> List<u8>? {
 // Packed codes take seven bits each, lowest first. If that leaves seven bits of the last byte
 // spare, they hold a carriage return.
 fn unpack(bytes: [u8]) -> List<u8> {
+  // Every seven bits give a code, except for a carriage return that may be a fill.
+  claim result.size == bytes.size * 8 / 7 - (if possible_fill(bytes) == '\r' { 1 } else { 0 })
+
   var codes = List<u8>()
   for index in 0..bytes.size * 8 / 7 {
     at = index * 7 / 8

@@ -1,3 +1,5 @@
+import ./wire
+
 expect gsm_chars.size == 128
 
 test "the GSM alphabet isn't ASCII" {
@@ -22,6 +24,18 @@ test "packed text" {
   expect read_text([0x00, 0xe8, 0x32, 0x9b, 0xfd, 0x46, 0x97, 0xd9, 0xec, 0x37]) == "hellohello"
   expect read_text([0x00, 0x31, 0xd9, 0x8c, 0x56, 0xb3, 0xdd, 0x70]) == "12345678"
   expect read_text([0x00, 0x31, 0xd9, 0x8c, 0x56, 0xb3, 0xdd, 0x1a]) == "1234567"
+}
+
+test "packed text loses a last carriage return exactly when that fills seven spare bits" {
+  for size in 0..=300 {
+    text = "5".repeat(size)
+    leaves_seven_bits = size % 8 == 7
+    expect from_gsm(unpack(wire.packed(text))) == text
+    expect from_gsm(unpack(wire.packed("{text}\r")))
+      == if leaves_seven_bits { text } else { "{text}\r" }
+    expect from_gsm(unpack(wire.packed(text, fill: 0)))
+      == if leaves_seven_bits { "{text}@" } else { text }
+  }
 }
 
 test "text that isn't valid is refused" {

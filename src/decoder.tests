@@ -53,6 +53,22 @@ test "a packed PIN that's filled with zeros is masked both ways, and a visible e
   ]
 }
 
+test "a long packed entry loses its fill, and a short packed notice keeps its carriage return" {
+  trace = fetching("8103012304 8D0804 566F7563686572 91020F0F")
+    + responding("8103012304 830100 8D0F00 B5DB2C1783D964381AAC16BBCD1A")
+    + showing("Loaded 573910628405173.")
+    + fetching("8103032180 8D0400 C87403")
+    + responding("8103032180 830100")
+  expect decoded(trace).lines() == [
+    `SIM:   ask "Voucher" hidden digits 15-15`,
+    "Phone: enter ****",
+    `SIM:   show "Loaded ****."`,
+    "Phone: ok",
+    `SIM:   show "Hi\u{d}"`,
+    "Phone: ok",
+  ]
+}
+
 test "a refused entry is masked too, and its prompt stays open" {
   go_back = responding("8103022304 830111")
   expect decoded(ask_pin + responding(pin, "9300") + go_back + showing("is 4821"))
