@@ -97,6 +97,33 @@ test "an encoded script decodes to itself, with its PIN masked" with scenarios {
   })
 }
 
+test "a lone CR ends a trace's line, and its comment" with scenarios {
+  with_tool(() => {
+    capture = "# capture\r> 80 10 00 00 01 FF\r< 90 00 # on\r\r"
+      + "> 80 F2 00 00 00\r< 90 00\r\n> 80 F2 00 00 00\n< 90 00\r"
+    expect run_command("decode --commands", input: capture) == CommandResult {
+      stdout: "# lines 2-3: TERMINAL PROFILE\nPhone: start\n"
+        + "# lines 5-6: STATUS\n# lines 7-8: STATUS\n",
+    }
+  })
+}
+
+test "a lone CR ends a script's line, and one in a text is written as an escape" with scenarios {
+  with_tool(() => {
+    script = "# hello\rPhone: start\rSIM: show \"A\\u\{d}B\"\rPhone: ok\r"
+    expected = """
+      > 80 10 00 00 04 FF FF FF FF
+      < 91 11
+      > 80 12 00 00 11
+      < D0 0F 81 03 01 21 80 82 02 81 02 8D 04 04 41 0D 42 90 00
+      > 80 14 00 00 0C 81 03 01 21 80 82 02 82 81 83 01 00
+      < 90 00
+
+      """
+    expect run_command("encode", input: script) == CommandResult { stdout: expected }
+  })
+}
+
 test "the largest message fills the buffer that's asked for, which is 255 by default"
     with scenarios {
   with_tool(() => {
