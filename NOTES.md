@@ -13,6 +13,7 @@ None.
    and never crashes the program.
 5. No encoded message carries or asks for more data than the phone's buffer holds.
 6. An encoded script decodes to the same dialogue, whatever the size of the buffer.
+7. A trace or a script gives the same answer, with the same line numbers, whichever line ends it has.
 
 ## Other rules
 - An entry is hidden if either the open prompt or its response's details say so, whichever command
@@ -35,7 +36,6 @@ None.
   printed, and nor is the data that the SIM returns to anything but FETCH.
 - The counts in `61 XX` and `91 XX` are hints, and a reply may be shorter than was asked for. A lost
   part shows up as a field whose length doesn't fit.
-- Lines end with LF or CR LF. A lone CR doesn't end a line, so it doesn't end a comment either.
 - A response has to repeat the open prompt's number, type and qualifier.
 - A trace may end with a prompt unanswered, but not in the middle of a command or with a prompt
   still to fetch. That last fault leaves the texts showing, since every command has been read.

@@ -25,6 +25,7 @@ The first example prints:
     Phone: ok
 
 - Both commands read standard input if there's no file, or it's `-`.
+- In traces and scripts, LF, CR LF and a lone CR each end one line, however they're mixed.
 - `decode --commands` also lists each joined command, with the lines that it took.
 - `encode --buffer BYTES` sets the most data in one message, from 1 to 255 (the default). Headers
   and status bytes don't count. **A script and its trace hold the real PIN.**
@@ -37,7 +38,8 @@ The first example prints:
 
 ## Scripts
 A script is written as a decoded dialogue is printed, with the real entry in place of `****`. `#`
-begins a comment. Texts may have `\"`, `\\`, `\n` and `\u{20b5}` in them.
+begins a comment. Texts may have `\"`, `\\`, `\n` and `\u{20b5}` in them. A CR in a text has to be
+written as `\u{d}`.
 
 | Line | Meaning |
 |-|-|

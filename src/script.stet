@@ -1,6 +1,7 @@
 // Reads a scripted dialogue, which is written the way that a decoded one is printed.
 import codec
 import scan { Scanner }
+import ./line_ends
 import ./problem { Fault, Problem }
 import ./prompt { Item, Menu, OtherKind, Prompt, Question }
 import ./response { Reason }
@@ -15,8 +16,8 @@ pub data Line { number: Int, step: Step }
 
 type Token = word(Str) | quoted(Text)
 
-const blanks = ascii_set(" \t\r")
-const word_ends = ascii_set(" \t\r\"#")
+const blanks = ascii_set(" \t")
+const word_ends = ascii_set(" \t\"#")
 const text_stops = ascii_set("\"\\")
 
 // Reads what follows a backslash.
@@ -137,7 +138,7 @@ fn add_line(edit lines: List<Line>, number: Int, content: [u8]) {
 pub fn read(script: [u8]) -> List<Line> {
   text = script.strip_prefix("\u{feff}") else script
   var lines = List<Line>()
-  for index, content in text.split('\n').list() {
+  for index, content in line_ends.split(text) {
     add_line(edit lines, index + 1, content) catch problem {
       fail Fault { line: index + 1, problem }
     }

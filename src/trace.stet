@@ -2,6 +2,7 @@
 // SIM.
 import codec
 import ./exchange { Exchange, Request }
+import ./line_ends
 import ./problem { Fault, Problem }
 
 pub data Lines { first: Int, last: Int }
@@ -28,7 +29,7 @@ fn read_message(line: [u8]) -> Message? {
 pub fn each_exchange(trace: [u8], handle: fn(Exchange, Lines) fails Fault) {
   text = trace.strip_prefix("\u{feff}") else trace
   var unanswered: (Request, Int)? = none
-  for index, content in text.split('\n').list() {
+  for index, content in line_ends.split(text) {
     line = index + 1
     {
       message = read_message(content) else continue
