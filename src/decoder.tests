@@ -174,6 +174,53 @@ test "a malformed response to a visible question may be refused" {
   expect fault_of(ask_amount + responding("8103022300 8D03043530", "6A80")) is none
 }
 
+test "codings 0F, F0 and F4 are read in prompts and responses" {
+  trace = fetching("8103012304 8D04F4 50494E 91020404")
+    + responding("8103012304 830100 8D05F0 349C2C06")
+    + fetching("8103021200 8507 53656E64696E67")
+    + responding("8103021200 830100 8D050F C4B7BB0C")
+    + fetching("8103032180 8D100F D0A41344C3C962A0F0785C86D3CB64")
+    + responding("8103032180 830100")
+  expect decoded(trace).lines() == [
+    `SIM:   ask "PIN" hidden digits 4-4`,
+    "Phone: enter ****",
+    `SIM:   command 12 "Sending"`,
+    "Phone: ok",
+    `SIM:   show "PIN **** accepted"`,
+    "Phone: ok",
+  ]
+}
+
+test "titles and labels may be padded with FF, but an item's number is never padding" {
+  menu =
+    fetching("8103012400 8505 506179FFFF 8F0B01 800047004820B5FFFFFF 8F0502 8000FFFF 8F03FF FFFF")
+  expect decoded(menu + responding("8103012400 830100 900101")).lines() == [
+    `SIM:   menu "Pay"`,
+    `         1 "GH₵"`,
+    `         2 "ÿ"`,
+    `         255 ""`,
+    `Phone: select 1 "GH₵"`,
+  ]
+}
+
+test "titles and labels may be in the forms 81 and 82" {
+  items = "8F0901 820420B0 47488535 8F0802 810404 54D41B65 8F0603 810101 FFFF"
+  menu = fetching("8103012400 8508 810404 59DB6461FF {items}")
+  expect decoded(menu + responding("8103012400 830100 900102")).lines() == [
+    `SIM:   menu "Yɛda"`,
+    `         1 "GH₵5"`,
+    `         2 "Tɔ€"`,
+    `         3 "ÿ"`,
+    `Phone: select 2 "Tɔ€"`,
+  ]
+}
+
+test "a title with fewer bytes than its count is a fault" {
+  menu = fetching("8103012400 8507 810504 59DB6461 8F020141")
+  expect decoded(menu + responding("8103012400 830100 900101"))
+    == "line 3: a text isn't valid in its coding"
+}
+
 test "a prompt is fetched once it's pending, and not otherwise" {
   fetch = "> 8012000009\n< D007 8103012100 8D00 9000\n"
   pending = "> 80F2000000\n< 9109\n"
