@@ -12,15 +12,29 @@ table Key | text: Str {
 
 type Form = filled_with_return | filled_with_zeros | gsm | ucs2
 
-fn Form.field(self, text: Str) -> List<u8> {
-  value = match self {
-    :filled_with_return => hex("00") + wire.packed(wire.gsm(text))
-    :filled_with_zeros => hex("00") + wire.packed(wire.gsm(text), fill: 0)
-    :gsm => hex("04") + wire.gsm(text)
-    :ucs2 => hex("08") + wire.ucs2(text)
+// `pick` chooses among the codings that stand for this form.
+fn Form.field(self, text: Str, pick: u8 = 0) -> List<u8> {
+  (codings, value) = match self {
+    :filled_with_return => ("00 0F F0 F1 F2 F3", wire.packed(wire.gsm(text)))
+    :filled_with_zeros => ("00 0F F0 F1 F2 F3", wire.packed(wire.gsm(text), fill: 0))
+    :gsm => ("04 F4 F5 F6 F7", wire.gsm(text))
+    :ucs2 => ("08", wire.ucs2(text))
   }
 
-  field(0x8d, value)
+  choices = hex(codings)
+  field(0x8d, concat([[choices[pick % choices.size]], value]))
+}
+
+// The text as a padded title, in each of its forms.
+fn titles(text: Str) -> List<List<u8>> {
+  codes = wire.gsm(text)
+  count = codes.size.hex(2)
+  [
+    codes,
+    hex("80") + wire.ucs2(text),
+    hex("81 {count} 04") + codes,
+    hex("82 {count} 20B0") + codes,
+  ].map(label => field(0x85, label + hex("FFFFFF")))
 }
 
 // The ways in which an entry can reach the SIM.
@@ -50,17 +64,25 @@ fn echoed(entry: [u8], carrier: Carrier, fields: [u8]) -> Text {
 }
 
 const notice = hex("8103022180")
+const sms = hex("8103021300")
 
 test "a hidden entry never shows, whichever coding and fill it and its echo have" (
   keys: [Key; 24],
   carrier: Carrier,
+  entry_coding: u8,
+  echo_coding: u8,
 ) {
   var entry = ""
   for key in keys {
     entry.add(key.text)
     for sent in Form.all {
+      entered = sent.field(entry, entry_coding)
+      for title in titles("{entry} {entry}") {
+        expect echoed(entered, carrier, sms + title) == `SIM:   command 13 "**** ****"`
+      }
+
       for repeated in Form.all {
-        line = echoed(sent.field(entry), carrier, notice + repeated.field("{entry} {entry}"))
+        line = echoed(entered, carrier, notice + repeated.field("{entry} {entry}", echo_coding))
 
         // The echo's own fill of zeros reads as an @, which tells nothing of the entry.
         unfilled = if repeated is :filled_with_zeros { line.replace("@\"", "\"") } else { line }
@@ -71,14 +93,15 @@ test "a hidden entry never shows, whichever coding and fill it and its echo have
 }
 
 test "an entry is masked without its last @ only if that may be a fill of zeros" {
+  coding = u8(each(0..6))
   for size in 1..=24 {
     digits = "7".repeat(size)
     for sent in Form.all {
       may_be_fill = size % 8 == 7 and sent is :filled_with_return | :filled_with_zeros
       echo = notice + Form.gsm.field(digits)
-      expect echoed(sent.field("{digits}@"), :response, echo)
+      expect echoed(sent.field("{digits}@", coding), :response, echo)
         == "SIM:   show \"{if may_be_fill { "****" } else { digits }}\""
-      expect echoed(sent.field("{digits}4"), :response, echo) == "SIM:   show \"{digits}\""
+      expect echoed(sent.field("{digits}4", coding), :response, echo) == "SIM:   show \"{digits}\""
     }
   }
 }
