@@ -26,6 +26,7 @@ None.
   `****` too. Numbers that aren't text, such as those of items and lines, aren't masked.
 - If a packed hidden entry takes a multiple of seven bytes and its last code is 00, it's masked both
   with and without that last `@`. Every other packed text, a visible entry included, keeps its `@`.
+- A hidden entry that ends in U+FFFF is masked without that end too, since a label would lose it.
 - An entry is masked wherever its exact characters appear in a text of the trace, earlier or later,
   even inside an amount. A reworded one, such as "48 21", isn't.
 - A refused command has no effect, so its prompt stays pending or open. Only well-known refusal
@@ -45,3 +46,5 @@ None.
   one, and no message tells a PIN's length.
 - A script that begins with a prompt is encoded with a STATUS poll first. `encode` writes no retries.
 - A prompt or an entry has to fit in one field, of 65,535 bytes.
+- `encode` refuses a title or a label that ends in U+FFFF, at its prompt's line. It would be read as
+  padding, which would break rule 6.

@@ -80,12 +80,26 @@ plain list. The top bit of these tags is ignored, and other fields are skipped.
 |-|-|
 | 01 | The prompt's number, type and qualifier. The types are 21 `show`, 23 `ask`, 24 `menu` and 25 `main-menu`. For `ask`, bit 0x04 of the qualifier hides the entry, and bit 0x01 allows more than digits |
 | 03 | The result: 00 to 0F for success, 10 `cancel`, 11 `back`, 12 `timeout`, 13 `help`, or else `unable` |
-| 05 | A title, in the GSM alphabet, or in UCS-2 after a byte 80 |
-| 0D | A text, after its coding: 00 for packed GSM, 04 for GSM or 08 for UCS-2. In packed text, a carriage return fills seven spare bits |
+| 05 | A title, in one of the forms below |
+| 0D | A text, after its coding: 00, 0F or F0 to F3 for packed GSM, 04 or F4 to F7 for GSM, or 08 for UCS-2. Packed text loses a last carriage return that fills seven spare bits, and zeros there read as `@` |
 | 0F | An item's number, and its label, coded as a title is |
 | 10 | The selected item's number |
 | 11 | The least and greatest length of an entry |
 | 15 | Makes a selection from the main menu a request for help, which is skipped |
+
+A title or a label may be padded with FF. Its first byte gives its form:
+
+| First byte | The rest |
+|-|-|
+| 80 | UCS-2. An odd last byte is dropped if it's FF, and then every character FF FF at the end |
+| 81 | A count, a base of one byte, which is multiplied by 128, and the counted bytes |
+| 82 | A count, a base of two bytes, high first, and the counted bytes |
+| Any other | It's all in the GSM alphabet, and every FF at the end is dropped |
+
+A counted byte below 80 is a GSM code, so an escape and its code count as two. Any other, even FF,
+is the character at the base plus its low seven bits, which can't be in D800 to DFFF or above FFFF.
+Only FF may follow the counted bytes. `encode` writes only codings 04 and 08, and labels in GSM or
+form 80, with no padding.
 
 ## What's proved, and what's tested
 **Proved**

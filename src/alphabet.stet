@@ -2,10 +2,25 @@
 // cedi sign and letters such as ɛ and ɔ need.
 import ./problem { Problem }
 
-const packed_coding: u8 = 0x00
-const gsm_coding: u8 = 0x04
-const ucs2_coding: u8 = 0x08
+// The code is the one that's written.
+table Coding | code: u8 {
+  packed     | 0x00
+  gsm        | 0x04
+  ucs2       | 0x08
+}
+
+table coding_of(code: u8) -> Coding? {
+  0x00 or 0x0f or 0xf0..=0xf3 => :packed
+  0x04 or 0xf4..=0xf7         => :gsm
+  0x08                        => :ucs2
+  else                        => none
+}
+
 const ucs2_label_mark: u8 = 0x80
+
+// A label may end with any number of these bytes. In UCS-2, each two of them make this character.
+const padding: u8 = 0xff
+const ucs2_padding: Str = "\u{ffff}"
 
 // This code makes the next one stand for a character of the extension.
 const escape: u8 = 0x1b
@@ -99,32 +114,74 @@ fn to_ucs2(text: Str) -> List<u8> {
   bytes
 }
 
-// A label is a title or the name of an item. Its first byte says if it's in UCS-2.
+fn from_padded_ucs2(bytes: [u8]) -> Text {
+  whole = if bytes.size % 2 == 1 { bytes.strip_suffix([padding]) else bytes } else { bytes }
+  without_ucs2_padding(from_ucs2(whole))
+}
+
+fn without_ucs2_padding(text: Str) -> Str {
+  var rest = text
+  while rest.strip_suffix(ucs2_padding) is some(shorter) { rest = shorter }
+  rest
+}
+
+fn without_padding(bytes: [u8]) -> [u8] {
+  last = bytes.find_last_where(byte => byte != padding) else return []
+  bytes[..last + 1]
+}
+
+// Reads `count` bytes, which only padding may follow. Those below 80 are GSM codes, and each of the
+// others has a character's distance from the base in its low seven bits.
+fn from_counted(bytes: [u8], count: u8, base: u16) -> Text {
+  var text = "", rest = bytes.slice(0, count) else fail Problem.bad_text
+  if bytes[count..].any(byte => byte != padding) { fail Problem.bad_text }
+  while rest.find_where(byte => byte >= 0x80) is some(at) {
+    code = base.checked_add(rest[at] & 0x7f) else fail Problem.bad_text
+    text.add(from_gsm(rest[..at]))
+    text.push_char(Char.of(code) else fail Problem.bad_text)
+    rest = rest[at + 1..]
+  }
+
+  text + from_gsm(rest)
+}
+
+// A label is a title or the name of an item. Unless it's in GSM, its first byte marks its form.
 pub fn read_label(bytes: [u8]) -> Text {
-  if bytes.first() == ucs2_label_mark { from_ucs2(bytes[1..]) } else { from_gsm(bytes) }
+  if bytes.first() == ucs2_label_mark { return from_padded_ucs2(bytes[1..]) }
+  match bytes {
+    [0x81, count, page, ..] => from_counted(bytes[3..], count, u16(page) * 128)
+    [0x82, count, high, low, ..] => from_counted(bytes[4..], count, u16(high) * 256 + low)
+    else => from_gsm(without_padding(bytes))
+  }
 }
 
 pub fn write_label(text: Str) -> List<u8> {
+  if text.ends_with(ucs2_padding) { fail Problem.padded_label }
   to_gsm(text) else concat([[ucs2_label_mark], to_ucs2(text)])
 }
 
 // A text is a message, a question or an entry. Unless it's empty, it begins with its coding.
 pub fn read_text(bytes: [u8]) -> Text {
-  coding = bytes.first() else return ""
-  if coding == packed_coding { return from_gsm(unpack(bytes[1..])) }
-  if coding == gsm_coding { return from_gsm(bytes[1..]) }
-  if coding == ucs2_coding { return from_ucs2(bytes[1..]) }
-  fail Problem.unknown_coding
+  code = bytes.first() else return ""
+  match coding_of(code) else fail Problem.unknown_coding {
+    :packed => from_gsm(unpack(bytes[1..]))
+    :gsm => from_gsm(bytes[1..])
+    :ucs2 => from_ucs2(bytes[1..])
+  }
 }
 
 // Some phones fill seven spare bits with zeros, which can't be told from a last @. If the text may
 // have been filled that way, this returns it without that @.
 pub fn read_unfilled_text(bytes: [u8]) -> Text? {
-  if bytes.first() != packed_coding or possible_fill(bytes[1..]) != 0 { return none }
+  if coding_of(try bytes.first()) != Coding.packed or possible_fill(bytes[1..]) != 0 { return none }
   read_text(bytes).trim_suffix("@")
 }
 
+// What's left of an entry when the SIM repeats it last in a label, where its end is read as
+// padding.
+pub fn shortest_echo(entry: Str) -> Str { without_ucs2_padding(entry) }
+
 pub fn write_text(text: Str) -> List<u8> {
-  if to_gsm(text) is some(codes) { return concat([[gsm_coding], codes]) }
-  concat([[ucs2_coding], to_ucs2(text)])
+  if to_gsm(text) is some(codes) { return concat([[Coding.gsm.code], codes]) }
+  concat([[Coding.ucs2.code], to_ucs2(text)])
 }

@@ -154,5 +154,11 @@ test "each character of the alphabet reads back" {
 
 test "any text reads back" (text: Text) {
   expect read_text(write_text(text)) == text
-  expect read_label(write_label(text)) == text
+  for label in [text, text + "\u{ffff}", text + "\u{ffff}."] {
+    if label.ends_with("\u{ffff}") {
+      expect write_label(label) fails :padded_label
+    } else {
+      expect read_label(write_label(label)) == label
+    }
+  }
 }

@@ -114,7 +114,7 @@ fn Flaw.fields(self, entry: [u8]) -> List<u8> {
     :two_results => whole + hex("830100")
     :two_entries => concat([whole, entry])
     :long_item_id => whole + hex("90020101")
-    :unknown_coding => hex("830100") + field(0x8d, concat([[0xf4], pin]))
+    :unknown_coding => hex("830100") + field(0x8d, concat([[0xf8], pin]))
     :cut(count) => whole[..whole.size - 1 - count % (entry.size - 1)]
     :padded(extra) => whole + extra
   }

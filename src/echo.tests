@@ -105,3 +105,9 @@ test "an entry is masked without its last @ only if that may be a fill of zeros"
     }
   }
 }
+
+test "an entry is masked in a title that loses the entry's end as padding" {
+  entry = "4821" + "\u{ffff}".repeat(each(1, 2))
+  title = field(0x85, hex("80") + wire.ucs2("is {entry}"))
+  expect echoed(Form.ucs2.field(entry), :response, sms + title) == `SIM:   command 13 "is ****"`
+}

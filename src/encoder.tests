@@ -39,3 +39,13 @@ test "a script has to be a dialogue that could happen" {
     problem: :wrong_label,
   }
 }
+
+test "a title or a label that would lose its end as padding is refused" {
+  script = each(
+    `SIM: command 13 "A\u{ffff}"`,
+    `SIM: main-menu "A\u{ffff}"`,
+    "SIM: menu \"\"\n1 \"A\u{ffff}\"",
+  )
+
+  expect encoded(script) fails Fault { line: 1, problem: :padded_label }
+}

@@ -1,5 +1,6 @@
 import codec
 import ./decoder
+import ./prompt { Prompt }
 
 pub fn hex(text: Str) -> List<u8> { codec.from_hex(text.replace(" ", "")) else panic("bad hex") }
 
@@ -13,3 +14,14 @@ pub fn decoded(trace: [u8], lists_commands: Bool = false) -> Text {
   if found.fault is some(fault) { out.add(fault.describe()) }
   out
 }
+
+fn labels_of(shown: Prompt) -> List<Text> {
+  match shown {
+    :main_menu(menu) | :menu(menu) => menu.items.map(item => item.label) + [menu.title]
+    :other(_, title) => [title]
+    :notice(_) | :question(_) => []
+  }
+}
+
+// `encode` refuses the others.
+pub type UnpaddedPrompt = Prompt where not labels_of(it).any(label => label.ends_with("\u{ffff}"))

@@ -30,7 +30,7 @@ pub table Problem    | message: Str {
   trailing_bytes     | "there is data after the end of the message"
   repeated_field     | "a field that may appear only once is repeated"
   too_long           | "the message is longer than the 65,535 bytes that a field can hold"
-  unknown_coding     | "a text's coding isn't 00, 04 or 08"
+  unknown_coding     | "a text's coding isn't 00, 04, 08, 0F or F0 to F7"
   bad_text           | "a text isn't valid in its coding"
 
   // Prompts and responses
@@ -65,6 +65,7 @@ pub table Problem    | message: Str {
   bad_number         | "expected a number from 0 to 255"
   bad_question       | "expected [hidden] [digits] MIN-MAX after the question"
   bad_kind           | "expected two hex digits for a command, other than 21, 23, 24 or 25"
+  padded_label       | "a title or a label of this prompt ends in U+FFFF, which would be read as padding"
   stray_item         | "an item has to follow its menu"
   masked_entry       | "this entry is masked, so write the real one in quotes"
   wrong_action       | "this doesn't fit the open prompt: select is for a menu, and enter for a question"

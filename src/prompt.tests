@@ -1,4 +1,4 @@
-import ./helpers { hex }
+import ./helpers { UnpaddedPrompt, hex }
 
 fn prompt_of(inner: Str) -> Prompt { read(hex("D0 {hex(inner).size.hex(2)} {inner}")).prompt }
 
@@ -44,7 +44,7 @@ test "a malformed prompt is refused" {
   expect prompt_of("8103012400 8F020141 8F020142") fails :repeated_item
 }
 
-test "any prompt reads back as it was written" (prompt: Prompt, number: u8) {
+test "any prompt reads back as it was written" (prompt: UnpaddedPrompt, number: u8) {
   fetched = Fetched { details: prompt.details(number), prompt }
   expect read(fetched.bytes()) == fetched
 }

@@ -3,8 +3,8 @@
 import ./dialogue { Event }
 import ./encoder
 import ./exchange { Exchange, Reply, Request }
-import ./helpers { decoded }
-import ./prompt { Prompt }
+import ./helpers { UnpaddedPrompt, decoded }
+import ./prompt
 import ./secrets { Secrets }
 import ./splitter { Buffer }
 import ./trace
@@ -115,7 +115,7 @@ test "a script decodes to its dialogue, whatever the buffer and the retries" (
 
 // The wordings above are few, so this one does use the program's printer, to try any text at all.
 test "any prompt that's printed is a script that decodes to the same line" (
-  shown: Prompt,
+  shown: UnpaddedPrompt,
   buffer: Buffer,
 ) {
   script = "{Event.shown(shown).text(Secrets())}\n"

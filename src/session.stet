@@ -1,4 +1,5 @@
 // What the phone knows as a dialogue goes on: its main menu, and the prompt that's on its screen.
+import ./alphabet
 import ./problem { Problem }
 import ./prompt { Details, Fetched, Item, Items, Prompt }
 import ./response { Reason, Response }
@@ -76,6 +77,12 @@ pub spec fn is_remembered(response: Response, known: Secrets) -> Bool {
   known.remember(response.text else "") and known.remember(response.unfilled_text else "")
 }
 
+fn add_entry(edit known: Secrets, entry: Str) {
+  known.add(entry)
+  echo = alphabet.shortest_echo(entry)
+  if echo != entry { known.add(echo) }
+}
+
 // Remembers a hidden entry, so that it's masked elsewhere, and leaves the prompt open. Either the
 // prompt or the response may have been damaged, so it's enough that one of them says it's hidden.
 pub fn Session.note_entry(edit self, details: Details, response: Response) {
@@ -87,8 +94,8 @@ pub fn Session.note_entry(edit self, details: Details, response: Response) {
   }
 
   if not (@is_prompt_hidden() or details.is_hidden()) { return }
-  if response.text is some(text) { @secrets.add(text) }
-  if response.unfilled_text is some(text) { @secrets.add(text) }
+  if response.text is some(text) { add_entry(edit @secrets, text) }
+  if response.unfilled_text is some(text) { add_entry(edit @secrets, text) }
 }
 
 // Answers the open prompt, which closes it.
