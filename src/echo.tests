@@ -111,3 +111,8 @@ test "an entry is masked in a title that loses the entry's end as padding" {
   title = field(0x85, hex("80") + wire.ucs2("is {entry}"))
   expect echoed(Form.ucs2.field(entry), :response, sms + title) == `SIM:   command 13 "is ****"`
 }
+
+test "an entry is masked in a packed echo that loses the entry's last carriage return" {
+  echo = notice + Form.filled_with_return.field("is 4821\r")
+  expect echoed(Form.gsm.field("4821\r"), :response, echo) == `SIM:   show "is ****"`
+}
