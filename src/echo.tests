@@ -116,3 +116,19 @@ test "an entry is masked in a packed echo that loses the entry's last carriage r
   echo = notice + Form.filled_with_return.field("is 4821\r")
   expect echoed(Form.gsm.field("4821\r"), :response, echo) == `SIM:   show "is ****"`
 }
+
+test "no digit shows if an entry ends in what may be taken for fill, wherever its echo ends" {
+  end = each("", "@", "\r") + each("@", "\r")
+  for size in 1..=16 {
+    entry = "7".repeat(size) + end
+    for indent in 0..8 {
+      for sent in Form.all {
+        for repeated in Form.all {
+          echo = notice + repeated.field(" ".repeat(indent) + entry)
+          line = echoed(sent.field(entry), :response, echo)
+          expect line.contains("****") and not line.contains("7")
+        }
+      }
+    }
+  }
+}
