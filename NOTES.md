@@ -26,7 +26,8 @@ None.
   `****` too. Numbers that aren't text, such as those of items and lines, aren't masked.
 - If a packed hidden entry takes a multiple of seven bytes and its last code is 00, it's masked both
   with and without that last `@`. Every other packed text, a visible entry included, keeps its `@`.
-- A hidden entry that ends in U+FFFF is masked without that end too, since a label would lose it.
+- A hidden entry that ends in a carriage return or in U+FFFF is masked without that end too, since
+  its echo may lose that as fill or padding.
 - An entry is masked wherever its exact characters appear in a text of the trace, earlier or later,
   even inside an amount. A reworded one, such as "48 21", isn't.
 - A refused command has no effect, so its prompt stays pending or open. Only well-known refusal

@@ -177,11 +177,13 @@ pub fn read_unfilled_text(bytes: [u8]) -> Text? {
   read_text(bytes).trim_suffix("@")
 }
 
-// What's left of an entry when the SIM repeats it last in a label, where its end is read as
-// padding.
-pub fn shortest_echo(entry: Str) -> Str { without_ucs2_padding(entry) }
-
 pub fn write_text(text: Str) -> List<u8> {
   if to_gsm(text) is some(codes) { return concat([[Coding.gsm.code], codes]) }
   concat([[Coding.ucs2.code], to_ucs2(text)])
+}
+
+// What may be left of an entry that the SIM repeats at the end of a text. Packed text can lose a
+// last carriage return as fill, and a label loses its padding.
+pub fn shortest_echo(entry: Str) -> Str {
+  entry.strip_suffix("\r") else without_ucs2_padding(entry)
 }
