@@ -87,7 +87,8 @@ fn add_entry(edit known: Secrets, entry: Str) {
 // prompt or the response may have been damaged, so it's enough that one of them says it's hidden.
 pub fn Session.note_entry(edit self, details: Details, response: Response) {
   claim @shows_same_as(old self), @secrets.include(old @secrets)
-  claim if (old self).hides_entry(details) {
+  claim if (old self).hides_entry(details)
+      and (response.text else response.unfilled_text) is not none {
     is_remembered(response, @secrets)
   } else {
     identical(@secrets, old @secrets)
