@@ -110,7 +110,7 @@ from its fields.
 - **Every hidden entry is remembered** to the end of the trace, even if its response was refused or
   came in another command. An entry is hidden if the open prompt or its response's details say so.
   A response to a hidden prompt that can't be read is a fault, unless it was refused and a readable
-  one then begins with the same bytes.
+  one then begins with the same bytes. If an entry was read in two ways, both are remembered.
 - **Every printed text is masked,** with the entries of the whole trace. `decode` prints its events
   and nothing else, and an event prints the same whatever characters the masking hides.
 - Masking puts one `****` in place of each run of characters that belong to entries, however they
@@ -129,6 +129,8 @@ from its fields.
 - A command ends exactly when it's refused, or when no part and no retry is still to come.
 - No message that `encode` makes carries or asks for more data than **`--buffer`** allows, and the
   parts hold every byte of a command or a prompt, in order.
+- Packed text gives one code for every seven bits, and one fewer exactly when a carriage return
+  fills seven spare bits. Which codes they are is only tested.
 - A field reads back as it was written.
 - No input makes the program panic. It can run out of memory, since it holds the whole input and the
   whole dialogue: a trace of 570 MB took 1.6 GB and 7 seconds.
@@ -137,6 +139,9 @@ from its fields.
 - Reading and writing the lines of traces and scripts, statuses, alphabets, prompts and responses.
   So finding an entry or an item's number in a message's bytes is only tested, and so is recognizing
   a malformed response by its details.
+- That a hidden entry is masked whichever coding or fill it and its echo have. That includes finding
+  the second reading of one that may be filled with zeros.
+- That a trace or a script gives the same answer and line numbers, whichever line ends it has.
 - That a valid trace is accepted. The proofs about joining cover the exchanges that aren't faults.
 - The wording and escaping of the printed lines, that the phone starts every exchange, and which
   fault is reported at which line. A fault holds only a line number and a fixed sentence.
