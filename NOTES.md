@@ -1,7 +1,11 @@
 # Notes
 
 ## Open questions
-None.
+1. Should `check` mask more when the SIM forgets to hide a PIN? The ticket hides such an entry when
+   it's paired with a hidden `enter`, and `check` does just that. So it shows if the dialogues part
+   at that step or before it, and so does the echo of another attempt that the SIM refused.
+2. Should `select 1 "Send****"` be allowed below the script's own item `1 "Send money"`? It's a fault
+   today, since the script follows the rules of `encode`, where the two labels have to be the same.
 
 ## Rules that must always hold
 1. What I enter at a hidden prompt never shows in decoded output or in an error message, even if
@@ -14,6 +18,10 @@ None.
 5. No encoded message carries or asks for more data than the phone's buffer holds.
 6. An encoded script decodes to the same dialogue, whatever the size of the buffer.
 7. A trace or a script gives the same answer, with the same line numbers, whichever line ends it has.
+8. A trace that decodes without a fault passes `check` against its own decoded dialogue, and an
+   encoded script passes against that script, whatever the buffer.
+9. `check` exits with 0 only if every step of both files is in a pair that matches.
+10. A hidden entry of either file never shows in anything that `check` prints.
 
 ## Other rules
 - An entry is hidden if either the open prompt or its response's details say so, whichever command
@@ -49,3 +57,10 @@ None.
 - A prompt or an entry has to fit in one field, of 65,535 bytes.
 - `encode` refuses a title or a label that ends in U+FFFF, at its prompt's line. It would be read as
   padding, which would break rule 6.
+- To `check`, `enter ****` anywhere but straight after a hidden question is the same fault as it is
+  to `encode`. Of several faults in a script, both commands choose in the same way.
+- An entry that `check` counts as hidden because of its pair is masked like any other hidden entry,
+  so without a last `@` that may be fill, carriage return or U+FFFF too.
+- Stars in a script's hidden entry are just stars to the masking: `"48****"` doesn't mask "4821".
+- `check` reads both files before it looks for faults, so a failed read exits with 2 even if the
+  other file has a fault.
