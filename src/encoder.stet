@@ -1,9 +1,10 @@
 // Turns a script into the exchanges that would carry it.
 import ./exchange { Exchange, Instruction, Status }
 import ./problem { Fault, Problem }
-import ./prompt { Fetched, Item, Prompt }
-import ./response { Response }
-import ./script { Action, Choice, Step }
+import ./prompt { Fetched, Prompt }
+import ./rehearsal
+import ./response
+import ./script { Action, Step }
 import ./session { Session }
 import ./splitter { Buffer }
 
@@ -18,10 +19,6 @@ pub type Turn { instruction: Instruction, data: List<u8>, next_prompt: List<u8>?
 
 type Encoder { session: Session = Session(), turns: List<Turn> = [], prompt_number: u8 = 0 }
 
-fn check_label(choice: Choice, item: Item) {
-  if choice.label is some(label) and label != item.label { fail Problem.wrong_label }
-}
-
 fn Encoder.show(edit self, shown: Prompt) {
   @prompt_number = @prompt_number % last_prompt_number + 1
   fetched = Fetched { details: shown.details(@prompt_number), prompt: shown }
@@ -34,21 +31,10 @@ fn Encoder.show(edit self, shown: Prompt) {
   }
 }
 
-fn response_to(shown: Prompt, action: Action) -> Response {
-  match action {
-    :ok => Response {}
-    :decline(reason) => Response { declined: reason }
-    :select(choice) if shown is :menu(_) => Response { item_id: choice.id }
-    :enter(text) if shown is :question(_) => Response { text }
-    :select(_) | :enter(_) => fail Problem.wrong_action
-  }
-}
-
 fn Encoder.answer(edit self, action: Action) {
   open = @session.open else fail Problem.no_prompt
-  given = response_to(open.prompt, action)
-  answer = @session.answer(open.details, given)
-  if action is :select(choice) and answer is :selected(item) { check_label(choice, item) }
+  given = rehearsal.response_to(open.prompt, action)
+  _ = rehearsal.answer(edit @session, action)
   @turns.push(Turn { instruction: :terminal_response, data: response.write(open.details, given) })
 }
 
@@ -61,7 +47,7 @@ fn Encoder.add(edit self, step: Step) {
     :show(shown) => @show(shown)
     :answer(action) => @answer(action)
     :open(choice) => {
-      check_label(choice, @session.open_item(choice.id))
+      _ = rehearsal.open_item(@session, choice)
       @turns.push(Turn { instruction: :envelope, data: response.write_selection(choice.id) })
     }
   }
