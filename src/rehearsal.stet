@@ -1,9 +1,11 @@
-// Plays the phone's part of a script on a session, so that it's held to the same rules as a trace.
-import ./problem { Problem }
-import ./prompt { Item, Prompt }
+// Plays a script on a session, so that it's held to the same rules as a trace.
+import ./dialogue { Event }
+import ./problem { Fault, Problem }
+import ./prompt { Fetched, Item, Prompt }
 import ./response { Response }
 import ./script { Action, Choice }
 import ./session { Answer, Session }
+import ./transcript { Step, Transcript }
 
 fn check_label(choice: Choice, item: Item) {
   if choice.label is some(label) and label != item.label { fail Problem.wrong_label }
@@ -30,4 +32,31 @@ pub fn open_item(phone: Session, choice: Choice) -> Item {
   item = phone.open_item(choice.id)
   check_label(choice, item)
   item
+}
+
+fn play(edit phone: Session, step: script.Step) -> Event {
+  match step {
+    :start => {
+      phone.restart()
+      :started
+    }
+    :show(shown) => {
+      phone.show(Fetched { details: shown.details(1), prompt: shown })  // Its number is never sent.
+      :shown(shown)
+    }
+    :answer(action) => :answered(answer(edit phone, action))
+    :open(choice) => :opened(open_item(phone, choice))
+  }
+}
+
+// Nothing is encoded, so the limits on what a field can hold don't apply.
+pub fn transcribe(text: [u8]) -> Transcript {
+  var phone = Session(), steps = List<Step>()
+  for line in script.read(text, allows_masks: true) {
+    event = play(edit phone, line.step) catch problem { fail Fault { line: line.number, problem } }
+    omits_label = line.step is :open(choice) | :answer(:select(choice)) and choice.label is none
+    steps.push(Step { line: line.number, event, omits_label })
+  }
+
+  Transcript { steps, secrets: phone.secrets }
 }

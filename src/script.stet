@@ -104,13 +104,17 @@ fn read_choice(tokens: [Token]) -> Choice {
   }
 }
 
-fn read_phone_step(tokens: [Token]) -> Step {
+fn read_phone_step(tokens: [Token], may_be_masked: Bool) -> Step {
   match tokens {
     [:word("start")] => :start
     [:word("open"), ..] => :open(read_choice(tokens[1..]))
     [:word("select"), ..] => :answer(:select(read_choice(tokens[1..])))
     [:word("enter"), :quoted(text)] => :answer(:enter(text))
-    [:word("enter"), :word(word)] if word == secrets.mask => fail Problem.masked_entry
+    [:word("enter"), :word(word)] if word == secrets.mask => if may_be_masked {
+      :answer(:enter(""))
+    } else {
+      fail Problem.masked_entry
+    }
     [:word("ok")] => :answer(:ok)
     [:word(word)] => :answer(:decline(Reason.from_name(word) else fail Problem.bad_phone_step))
     else => fail Problem.bad_phone_step
@@ -124,22 +128,27 @@ fn add_item(edit lines: List<Line>, item: Item) {
   menu.items.push(item)
 }
 
-fn add_line(edit lines: List<Line>, number: Int, content: [u8]) {
+fn add_line(edit lines: List<Line>, number: Int, content: [u8], allows_masks: Bool) {
   tokens = read_tokens(content.utf8() else fail Problem.not_utf8)
   match tokens {
     [] => {}
     [:word("SIM:"), ..] => lines.push(Line { number, step: :show(read_prompt(tokens[1..])) })
-    [:word("Phone:"), ..] => lines.push(Line { number, step: read_phone_step(tokens[1..]) })
+    [:word("Phone:"), ..] => {
+      is_hidden = lines.last()?.step is some(:show(shown)) and shown.is_hidden()
+      lines.push(Line { number, step: read_phone_step(tokens[1..], allows_masks and is_hidden) })
+    }
     [:word(id), :quoted(label)] => add_item(edit lines, Item { id: read_number(id), label })
     else => fail Problem.no_speaker
   }
 }
 
-pub fn read(script: [u8]) -> List<Line> {
+// With `allows_masks`, `enter ****` may answer a hidden question. It's read as an empty entry,
+// which masks nothing.
+pub fn read(script: [u8], allows_masks: Bool = false) -> List<Line> {
   text = script.strip_prefix("\u{feff}") else script
   var lines = List<Line>()
   for index, content in line_ends.split(text) {
-    add_line(edit lines, index + 1, content) catch problem {
+    add_line(edit lines, index + 1, content, allows_masks) catch problem {
       fail Fault { line: index + 1, problem }
     }
   }

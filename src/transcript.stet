@@ -1,0 +1,20 @@
+// The steps of a script or a trace, in the one form in which `check` compares and prints them.
+import ./dialogue { Event }
+import ./secrets { Secrets }
+
+// A SIM: or Phone: line, with its items. Its texts are the true ones, so print it only by `text`.
+pub data Step {
+  line: Int,
+  event: Event,
+  omits_label: Bool = false,  // A script's `open` or `select` gave only the item's number.
+}
+
+pub data Transcript { steps: List<Step>, secrets: Secrets }
+
+pub fn Step.text(self, known: Secrets) -> Text {
+  match @event {
+    :opened(item) if @omits_label => "Phone: open {item.id}"
+    :answered(:selected(item)) if @omits_label => "Phone: select {item.id}"
+    else => @event.text(known)
+  }
+}
