@@ -1,6 +1,7 @@
 // Generated conversations that the encoder would never write: any command may be refused, polls and
 // other commands come in between, and texts are in every coding. The model follows README.md and
 // NOTES.md, and says exactly what `decode --commands` prints.
+import ./decoder
 import ./helpers { decoded, hex, withheld }
 import ./problem { Fault, Problem }
 import ./wire { Coding, Framing, Wire, field }
@@ -333,4 +334,29 @@ test "each command, with each ending, leaves what it should in each state" {
       }
     }
   }
+}
+
+test "a conversation's steps are the lines that aren't comments, each where its command began" (
+  rounds: Rounds,
+  last: Step?,
+) {
+  var model = Model {}
+  for round in rounds { model.play(round) }
+  if last is some(step) { model.run(step) }
+  found = decoder.transcribe(model.wire.lines().join("\n")) catch fault {
+    expect model.printed().lines().last() == fault.describe()
+    return
+  }
+
+  var expected = "", place: Str = ""
+  printed = model.printed()
+  for line in printed.lines() {
+    if line.strip_prefix("# lines ") is some(rest) {
+      place = rest.cut('-').0
+    } else {
+      expected.add(if line.starts_with(" ") { "{line}\n" } else { "{place} {line}\n" })
+    }
+  }
+
+  expect found.steps.map(step => "{step.line} {step.text(found.secrets)}\n").join("") == expected
 }

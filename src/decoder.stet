@@ -8,6 +8,7 @@ import ./response
 import ./secrets { Secrets }
 import ./session { Session, is_remembered }
 import ./trace { Lines }
+import ./transcript { Transcript }
 
 // The data of a refused response to a hidden prompt, if it can't be read. It may be just the start
 // of a chain, so it's only a fault if the phone doesn't send it again with the rest.
@@ -325,6 +326,12 @@ pub fn decode(text: [u8]) -> Decoded {
   decoder.read(text) catch found { return decoder.stopped_by(found) }
   fault = decoder.pending_line.map(line => Fault { line, problem: :never_fetched })
   Decoded { events: take decoder.events, secrets: decoder.session.secrets, fault }
+}
+
+pub fn transcribe(text: [u8]) -> Transcript {
+  Decoded { events, secrets: known, fault } = decode(text)
+  if fault is some(found) { fail found }
+  Transcript { steps: transcript.steps_among(events), secrets: known }
 }
 
 // Each event in order, masked by the secrets of the whole trace.

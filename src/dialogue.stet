@@ -17,6 +17,12 @@ pub type Event =
   | skipped(Lines)
   | texts_withheld
 
+// Whether it's printed as a SIM: or Phone: line, and not as a comment.
+pub table Event.is_step(self) -> Bool {
+  :started or :shown(_) or :answered(_) or :opened(_)                   => true
+  :command(_, _) or :refused(_, _, _) or :skipped(_) or :texts_withheld => false
+}
+
 // Other statuses aren't printed, since a reply that was cut short may end in a PIN and not a
 // status.
 table refusal_text(status: u16) -> Str {

@@ -11,6 +11,17 @@ pub data Step {
 
 pub data Transcript { steps: List<Step>, secrets: Secrets }
 
+// The steps among a trace's events, each at the first line of its joined command.
+pub fn steps_among(take events: List<Event>) -> List<Step> {
+  var steps = List<Step>(), line = 0
+  for event in take events {
+    if event is :command(lines, _) { line = lines.first }
+    if event.is_step() { steps.push(Step { line, event }) }
+  }
+
+  steps
+}
+
 pub fn Step.text(self, known: Secrets) -> Text {
   match @event {
     :opened(item) if @omits_label => "Phone: open {item.id}"
