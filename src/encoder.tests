@@ -1,8 +1,4 @@
-import ./trace
-
-fn encoded(script: Str, buffer: Buffer = 255) -> Text {
-  trace.write(encode(script).flat_map(turn => turn.exchanges(buffer)))
-}
+import ./helpers { encoded }
 
 test "the phone polls for a script's first prompt, and both sides keep to the buffer" {
   expect encoded("SIM: show \"Hi\"\nPhone: ok", 10).lines() == [

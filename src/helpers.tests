@@ -1,6 +1,10 @@
 import codec
+import ./checker
 import ./decoder
+import ./encoder
 import ./prompt { Prompt }
+import ./splitter { Buffer }
+import ./trace { write }
 
 pub fn hex(text: Str) -> List<u8> { codec.from_hex(text.replace(" ", "")) else panic("bad hex") }
 
@@ -12,6 +16,18 @@ pub fn decoded(trace: [u8], lists_commands: Bool = false) -> Text {
   var out = ""
   found.print(lists_commands, text => out.add(text))
   if found.fault is some(fault) { out.add(fault.describe()) }
+  out
+}
+
+pub fn encoded(script: Str, buffer: Buffer = 255) -> Text {
+  write(encoder.encode(script).flat_map(turn => turn.exchanges(buffer)))
+}
+
+// All that checking a trace prints, or else its fault.
+pub fn checked(script: [u8], trace: [u8]) -> Text {
+  report = checker.check(script, trace) catch fault { return fault.describe() }
+  var out = ""
+  report.print(text => out.add(text))
   out
 }
 

@@ -44,7 +44,15 @@ pub fn Secrets.add(edit self, entry: Str) {
     if @has(other) { (old self).has(other) or other == entry.char_list() }
   }
 
-  chars = entry.char_list()
+  @add_chars(entry.char_list())
+}
+
+pub fn Secrets.add_all(edit self, other: Secrets) {
+  for entry in other.entries { @add_chars(entry) }
+  if other.is_incomplete { @mark_incomplete() }
+}
+
+fn Secrets.add_chars(edit self, take chars: List<Char>) {
   if chars.is_empty() { return }
   if chars.size < head_size {
     @short_sizes.push_unique(chars.size)

@@ -1,0 +1,72 @@
+// Checks the dialogue in a trace against a script, and reports where they differ.
+import ./comparison
+import ./decoder
+import ./problem { Fault }
+import ./rehearsal
+import ./secrets { Secrets }
+import ./transcript { Step, Transcript }
+
+pub type Side = script | trace
+pub data FileFault { side: Side, fault: Fault }
+
+pub fn FileFault.describe(self) -> Text { "{@side.name} {@fault.describe()}" }
+
+// A step is none if its dialogue has ended.
+data Difference { expected: Step?, found: Step? }
+
+// The steps aren't masked yet, so they're private.
+pub type Report { differences: List<Difference>, matched: Size, has_parted: Bool, secrets: Secrets }
+
+pub fn Report.has_passed(self) -> Bool { @differences.is_empty() }
+
+fn pair_steps(expected: [Step], found: [Step], take known: Secrets) -> Report {
+  var report = Report { differences: [], matched: 0, has_parted: false, secrets: known }
+  for at in 0..max(expected.size, found.size) {
+    is_pair = at < expected.size and at < found.size
+    verdict = if is_pair { comparison.compare(expected[at], found[at]) } else { :parts }
+    if verdict is :matches {
+      report.matched += 1
+    } else {
+      report.differences.push(Difference { expected: expected.get(at), found: found.get(at) })
+    }
+
+    if verdict is :parts {
+      report.has_parted = true
+      break
+    }
+  }
+
+  report
+}
+
+pub fn check(script: [u8], trace: [u8]) -> Report {
+  expected = rehearsal.transcribe(script) catch fault { fail FileFault { side: :script, fault } }
+  var found = decoder.transcribe(trace) catch fault { fail FileFault { side: :trace, fault } }
+  found.secrets.add_all(expected.secrets)
+  pair_steps(expected.steps, found.steps, take found.secrets)
+}
+
+fn place(step: Step?) -> Text {
+  if step is some(present) { "line {present.line}" } else { "end" }
+}
+
+fn signed_lines(sign: Str, step: Step?, known: Secrets) -> Text {
+  text = step?.text(known) else return ""
+  text.split('\n').map(line => "{sign} {line}\n").join("")
+}
+
+fn Difference.text(self, known: Secrets) -> Text {
+  "script {place(@expected)}, trace {place(@found)}\n"
+    + signed_lines("-", @expected, known)
+    + signed_lines("+", @found, known)
+}
+
+fn Report.ending(self) -> Text {
+  parting = if @has_parted { "# the dialogues part here\n" } else { "" }
+  "{parting}matched {@matched}, differed {@differences.size}\n"
+}
+
+pub fn Report.print<E>(self, add: fn(Str) fails E) {
+  for difference in @differences { add(difference.text(@secrets)) }
+  add(@ending())
+}

@@ -1,0 +1,50 @@
+import ./helpers { checked, encoded }
+
+fn lines_for(script: Str, captured: Str) -> List<Text> {
+  checked(script, encoded(captured)).lines().map(line => copy line)
+}
+
+fn notice(text: Str) -> Text { "SIM: show \"{text}\"\nPhone: ok\n" }
+fn pin(entry: Str) -> Text { "SIM: ask \"PIN\" hidden 4-4\nPhone: enter \"{entry}\"\n" }
+
+expect checked("", "") == "matched 0, differed 0\n"
+
+test "it goes on after a difference, but not after the dialogues part" {
+  script = notice("A") + "Phone: start\n" + notice("C")
+  expect lines_for(script, notice("B") + notice("C") + notice("D")) == [
+    "script line 1, trace line 3",
+    `- SIM:   show "A"`,
+    `+ SIM:   show "B"`,
+    "script line 3, trace line 7",
+    "- Phone: start",
+    `+ SIM:   show "C"`,
+    "# the dialogues part here",
+    "matched 1, differed 2",
+  ]
+}
+
+test "if one dialogue ends first, only the other's next step is reported" {
+  ending = "# the dialogues part here\nmatched 0, differed 1\n"
+  expect checked(notice("A"), "") == "script line 1, trace end\n- SIM:   show \"A\"\n{ending}"
+  expect checked("", encoded(notice("A")))
+    == "script end, trace line 3\n+ SIM:   show \"A\"\n{ending}"
+}
+
+test "each file's entries are masked in both, even those after the dialogues part" {
+  script = notice("4821 7305.") + "Phone: start\n" + pin("4821")
+  expect lines_for(script, notice("4821 7305!") + pin("7305"))[1..3]
+    == [`- SIM:   show "**** ****."`, `+ SIM:   show "**** ****!"`]
+}
+
+test "entries of the two files that overlap leave no part showing" {
+  expect lines_for(notice("a123456b") + pin("1234"), notice("") + pin("3456"))[1]
+    == `- SIM:   show "a****b"`
+}
+
+test "a fault is reported even after the dialogues part, and the script's comes first" {
+  faulty_trace = encoded(notice("A")) + "> 80 F2 00 00 00\n< 91 10"
+  expect checked("Phone: start", faulty_trace)
+    == "trace line 8: the SIM said that a prompt is pending, and the trace ends without it"
+  expect checked("Phone: start\n".repeat(9) + "Phone: ok", faulty_trace)
+    == "script line 10: there is no prompt to answer"
+}
