@@ -4,6 +4,7 @@ import ./decoder
 import ./problem { Fault }
 import ./rehearsal
 import ./secrets { Secrets }
+import ./session
 import ./transcript { Step, Transcript }
 
 pub type Side = script | trace
@@ -19,6 +20,14 @@ pub type Report { differences: List<Difference>, matched: Size, has_parted: Bool
 
 pub fn Report.has_passed(self) -> Bool { @differences.is_empty() }
 
+// An entry that's paired with a hidden one counts as hidden too.
+fn hide_if_paired(edit known: Secrets, step: Step, other: Step) {
+  if step.event is :answered(:entered(text, unfilled))
+      and other.event is :answered(:entered_hidden) {
+    session.add_readings(edit known, text, unfilled)
+  }
+}
+
 fn pair_steps(expected: [Step], found: [Step], take known: Secrets) -> Report {
   var report = Report { differences: [], matched: 0, has_parted: false, secrets: known }
   for at in 0..max(expected.size, found.size) {
@@ -26,6 +35,8 @@ fn pair_steps(expected: [Step], found: [Step], take known: Secrets) -> Report {
     verdict = if is_pair { comparison.compare(expected[at], found[at]) } else { :parts }
     if verdict is :matches {
       report.matched += 1
+      hide_if_paired(edit report.secrets, expected[at], found[at])
+      hide_if_paired(edit report.secrets, found[at], expected[at])
     } else {
       report.differences.push(Difference { expected: expected.get(at), found: found.get(at) })
     }

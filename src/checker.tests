@@ -41,6 +41,24 @@ test "entries of the two files that overlap leave no part showing" {
     == `- SIM:   show "a****b"`
 }
 
+test "an entry that's paired with a hidden one is masked, earlier and later, in either file" {
+  var script = notice("4821.") + pin("4821") + notice("7305.")
+  var captured = notice("7305!") + pin("7305") + notice("4821!")
+  match each(Side.all) {
+    :script => script = script.replace("hidden ", "")
+    :trace => captured = captured.replace("hidden ", "")
+  }
+
+  output = checked(script, encoded(captured))
+  expect output.count("- SIM:   show \"****.\"\n+ SIM:   show \"****!\"\n") == 2
+  expect output.ends_with("matched 3, differed 3\n")
+}
+
+test "entries that both files show aren't masked" {
+  amount = pin("50").replace("hidden ", "")
+  expect lines_for(amount + notice("50"), amount)[1] == `- SIM:   show "50"`
+}
+
 test "a fault is reported even after the dialogues part, and the script's comes first" {
   faulty_trace = encoded(notice("A")) + "> 80 F2 00 00 00\n< 91 10"
   expect checked("Phone: start", faulty_trace)

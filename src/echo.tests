@@ -1,5 +1,5 @@
 // Hidden entries of every length and in every coding, which the SIM repeats in every coding.
-import ./helpers { decoded, hex }
+import ./helpers { checked, decoded, hex }
 import ./wire { Framing, Wire, field }
 
 table Key | text: Str {
@@ -131,4 +131,15 @@ test "no digit shows if an entry ends in what may be taken for fill, wherever it
       }
     }
   }
+}
+
+test "an entry that only the script hides is masked without an end that its echo may lose" {
+  (sent, end): (Form, Str) =
+    each((Form.filled_with_zeros, ""), (Form.gsm, "\r"), (Form.ucs2, "\u{ffff}"))
+  var out = Wire()
+  out.fetch(hex("8103012301 8D00 910200FF"))
+  out.send(0x14, hex("8103012301 830100") + sent.field("7305918{end}"), 0x9000, Framing {})
+  out.fetch(notice + Form.gsm.field("is 7305918"))
+  script = "Phone: start\nSIM: ask \"\" hidden 0-255\nPhone: enter ****\nPhone: start"
+  expect checked(script, out.lines().join("\n")).contains(`+ SIM:   show "is ****"`)
 }

@@ -6,7 +6,12 @@ import ./response { Reason, Response }
 import ./secrets { Secrets }
 
 // What the customer did about a prompt.
-pub type Answer = ok | selected(Item) | entered(Text) | entered_hidden | declined(Reason)
+pub type Answer =
+  | ok
+  | selected(Item)
+  | entered(Text, unfilled: Text?)  // Its other reading is kept in case `check` has to hide it.
+  | entered_hidden
+  | declined(Reason)
 
 pub type Session {
   pub readonly main_menu: Items = [],
@@ -30,7 +35,7 @@ fn resolve(shown: Prompt, response: Response) -> Answer {
     :menu(menu) => :selected(find_item(menu.items, response.item_id else fail Problem.no_selection))
     :question(question) => {
       text = response.text else fail Problem.no_entry
-      if question.is_hidden { :entered_hidden } else { :entered(text) }
+      if question.is_hidden { :entered_hidden } else { :entered(text, response.unfilled_text) }
     }
     :main_menu(_) | :notice(_) | :other(_, _) => :ok
   }
@@ -83,6 +88,11 @@ fn add_entry(edit known: Secrets, entry: Str) {
   if echo != entry { known.add(echo) }
 }
 
+pub fn add_readings(edit known: Secrets, text: Str?, unfilled: Str?) {
+  if text is some(entry) { add_entry(edit known, entry) }
+  if unfilled is some(entry) { add_entry(edit known, entry) }
+}
+
 // Remembers a hidden entry, so that it's masked elsewhere, and leaves the prompt open. Either the
 // prompt or the response may have been damaged, so it's enough that one of them says it's hidden.
 pub fn Session.note_entry(edit self, details: Details, response: Response) {
@@ -95,8 +105,7 @@ pub fn Session.note_entry(edit self, details: Details, response: Response) {
   }
 
   if not (@is_prompt_hidden() or details.is_hidden()) { return }
-  if response.text is some(text) { add_entry(edit @secrets, text) }
-  if response.unfilled_text is some(text) { add_entry(edit @secrets, text) }
+  add_readings(edit @secrets, response.text, response.unfilled_text)
 }
 
 // Answers the open prompt, which closes it.
@@ -104,7 +113,7 @@ pub fn Session.answer(edit self, details: Details, response: Response) -> Answer
   // A hidden entry becomes a secret even if its response is faulty, and no secret is forgotten.
   claim if (old self).hides_entry(details) { is_remembered(response, @secrets) }
   claim @secrets.include(old @secrets)
-  claim if succeeds and result is :entered(_) { not (old self).is_prompt_hidden() }
+  claim if succeeds and result is :entered(_, _) { not (old self).is_prompt_hidden() }
 
   // A selection is the item with that number in the open menu, and each such item can be selected.
   claim if succeeds and result is :selected(item) {

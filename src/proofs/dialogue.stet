@@ -40,7 +40,7 @@ spec fn events_alike(one: Event, other: Event, known: Secrets) -> Bool {
   match one {
     :shown(a) => other is :shown(b) and prompts_alike(a, b, known)
     :answered(:selected(a)) => other is :answered(:selected(b)) and items_alike(a, b, known)
-    :answered(:entered(a)) => other is :answered(:entered(b)) and texts_alike(a, b, known)
+    :answered(:entered(a, _)) => other is :answered(:entered(b, _)) and texts_alike(a, b, known)
     :opened(a) => other is :opened(b) and items_alike(a, b, known)
 
     // These hold no text.
