@@ -5,16 +5,19 @@ must not panic
 import cli
 import io
 import system
+import ./checker { FileFault, Report }
 import ./decoder { Decoded }
 import ./encoder
 import ./problem { Fault }
 import ./splitter { Buffer }
 import ./trace
 
-// Decodes a trace of a phone and a test SIM into wallet menus, or encodes a script as a trace.
+// Decodes a trace of a phone and a test SIM into wallet menus, encodes a script as a trace, or
+// checks a trace against a script.
 type Command =
-  | decode(trace: cli.FileOrDash?, DecodeOptions)   // print the dialogue in a trace
-  | encode(script: cli.FileOrDash?, EncodeOptions)  // print a trace for a scripted dialogue
+  | decode(trace: cli.FileOrDash?, DecodeOptions)          // print the dialogue in a trace
+  | encode(script: cli.FileOrDash?, EncodeOptions)         // print a trace for a scripted dialogue
+  | check(script: cli.FileOrDash, trace: cli.FileOrDash?)  // compare a trace with a script
 
 data DecodeOptions {
   commands: Bool,  // also list each joined command, with its lines
@@ -63,25 +66,39 @@ fn encode(input: [u8], options: EncodeOptions) {
   io.with_stdout(add => for turn in turns { add(trace.write(turn.exchanges(options.buffer))) })
 }
 
-fn run(command: Command) {
+fn print_report(report: Report) { io.with_stdout(add => report.print(text => add(text))) }
+
+fn check(script: [u8], captured: [u8]) -> u8 {
+  report = checker.check(script, captured)
+  print_report(report)
+  if report.has_passed() { 0 } else { 3 }
+}
+
+fn run(command: Command) -> u8 {
   // Only main writes a message, and all that it learns of the input is a line and a problem.
   claim never uses Log
-  claim never uses Stdout except [decode, encode]
+  claim never uses Stdout except [decode, encode, print_report]
 
   match command {
     :decode(file, options) => decode(read_input(file), options)
     :encode(file, options) => encode(read_input(file), options)
+    :check(script, captured) => return check(read_input(script), read_input(captured))
   }
+
+  0
 }
 
 fn main() -> u8 {
   command = cli.read<Command>("simmenu") catch e { return cli.report(e) }
+  if command is :check(script, captured) and script.path() is none and captured?.path() is none {
+    return cli.report(cli.invalid("simmenu", "SCRIPT and TRACE can't both be standard input"))
+  }
+
   run(command) catch e {
-    return match e {
+    match e {
       Fault(fault) => io.report(1, "simmenu: {system.unquoted_line(fault.describe())}")
+      FileFault(fault) => io.report(1, "simmenu: {system.unquoted_line(fault.describe())}")
       io.Error(reason) => io.report(2, "simmenu: {reason}")
     }
   }
-
-  0
 }

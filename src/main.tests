@@ -166,3 +166,32 @@ test "a reader that goes away ends the tool with 141" with scenarios {
     expect process.wait_for_exit(1m) == 141
   })
 }
+
+test "check reads either file from standard input, but not both" with scenarios {
+  with_tool(() => {
+    scenarios.write_file("pin.script", change_pin_dialogue)
+    passed = CommandResult { stdout: "matched 10, differed 0\n" }
+    expect run_command("check pin.script pin.trace") == passed
+    expect run_command("check pin.script", input: change_pin) == passed
+    expect run_command("check pin.script -", input: change_pin) == passed
+    expect run_command("check - pin.trace", input: change_pin_dialogue) == passed
+
+    refused = run_command(each("check -", "check - -"), input: "")
+    expect refused.exit_code == 2 and refused.stdout == ""
+    expect refused.stderr.contains("SCRIPT and TRACE can't both be standard input")
+  })
+}
+
+test "check exits with 3 for a difference, 1 for a fault and 2 for a missing file" with scenarios {
+  with_tool(() => {
+    expect run_command("check - pin.trace", input: "Phone: start").exit_code == 3
+    expect run_command("check - pin.trace", input: "Phone: ok") == CommandResult {
+      exit_code: 1,
+      stderr: "simmenu: script line 1: there is no prompt to answer\n",
+    }
+
+    expect run_command(each("check - x", "check x"), input: "Phone: ok")
+      == CommandResult { exit_code: 2, stderr: "simmenu: \"x\": no such file or folder\n" }
+    expect run_command("check").exit_code == 2
+  })
+}
