@@ -195,3 +195,13 @@ test "check exits with 3 for a difference, 1 for a fault and 2 for a missing fil
     expect run_command("check").exit_code == 2
   })
 }
+
+// The operands name want.script and got.trace. The one that they leave out is on standard input.
+pub fn expect_check(operands: Str, script: Str, captured: Str, expected: CommandResult) {
+  with_tool(() => {
+    scenarios.write_file("want.script", script)
+    scenarios.write_file("got.trace", captured)
+    input = if operands.starts_with("-") { script } else { captured }
+    expect run_command("check {operands}", input: input) == expected
+  })
+}
