@@ -1,4 +1,4 @@
-import ./helpers { checked, encoded }
+import ./helpers { checked, decoded, encoded }
 
 fn lines_for(script: Str, captured: Str) -> List<Text> {
   checked(script, encoded(captured)).lines().map(line => copy line)
@@ -65,4 +65,20 @@ test "a fault is reported even after the dialogues part, and the script's comes 
     == "trace line 8: the SIM said that a prompt is pending, and the trace ends without it"
   expect checked("Phone: start\n".repeat(9) + "Phone: ok", faulty_trace)
     == "script line 10: there is no prompt to answer"
+}
+
+test "a trace passes against its dialogue where masks and real stars meet" {
+  captured = encoded(pin(each("7", "*", "*7", "***", "****")) + notice("*7**7***7****7*****a**a7"))
+  expect checked(decoded(captured), captured) == "matched 4, differed 0\n"
+}
+
+test "a trace passes against its dialogue even if masks make a text longer than a field" {
+  captured = encoded(pin("7") + notice("7a".repeat(14_000)))
+  expect checked(decoded(captured), captured) == "matched 4, differed 0\n"
+}
+
+test "a trace passes against its dialogue even if a counted label ends in U+FFFF" {
+  captured = "> 80 F2 00 00 00\n< 91 0E\n> 80 12 00 00 0E\n< D00C 8103011300 8505 8201FF80FF 9000"
+  expect decoded(captured) == "SIM:   command 13 \"\u{ffff}\"\n"
+  expect checked(decoded(captured), captured) == "matched 1, differed 0\n"
 }

@@ -1,6 +1,7 @@
 // Generated conversations that the encoder would never write: any command may be refused, polls and
 // other commands come in between, and texts are in every coding. The model follows README.md and
 // NOTES.md, and says exactly what `decode --commands` prints.
+import ./checker
 import ./decoder
 import ./helpers { decoded, hex, withheld }
 import ./problem { Fault, Problem }
@@ -359,4 +360,11 @@ test "a conversation's steps are the lines that aren't comments, each where its 
   }
 
   expect found.steps.map(step => "{step.line} {step.text(found.secrets)}\n").join("") == expected
+}
+
+test "a conversation passes against its own decoded dialogue" (rounds: Rounds) {
+  var model = Model {}
+  for round in rounds { model.play(round) }
+  if model.pending_line is not none { model.run(plainly(:restart)) }
+  expect checker.check(model.decoded(), model.wire.lines().join("\n")).has_passed()
 }

@@ -3,7 +3,7 @@
 import ./dialogue { Event }
 import ./encoder
 import ./exchange { Exchange, Reply, Request }
-import ./helpers { UnpaddedPrompt, decoded }
+import ./helpers { UnpaddedPrompt, checked, decoded, encoded }
 import ./prompt
 import ./secrets { Secrets }
 import ./splitter { Buffer }
@@ -123,6 +123,21 @@ test "any prompt that's printed is a script that decodes to the same line" (
   exchanges = turns.flat_map(turn => turn.exchanges(buffer))
   expect prompt.read(exchanges.flat_map(pair => pair.reply.data)).prompt == shown
   expect decoded(trace.write(exchanges)) == script
+}
+
+test "any prompt and entries pass against their script, and against their decoded dialogue" (
+  shown: UnpaddedPrompt,
+  pin: Text,
+  around: Text,
+  buffer: Buffer,
+) {
+  entries = [pin, around + pin + around].map(text => Event.answered(:entered(text, none)))
+  script = "SIM: ask \"\" hidden 0-9\n{entries[0].text(Secrets())}\n"
+    + "SIM: ask \"\" 0-9\n{entries[1].text(Secrets())}\n"
+    + Event.shown(shown).text(Secrets())
+  captured = encoded(script, buffer)
+  expect checked(script, captured) == "matched 5, differed 0\n"
+  expect checked(decoded(captured), captured) == "matched 5, differed 0\n"
 }
 
 test "each way to decline decodes to itself" {

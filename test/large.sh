@@ -3,10 +3,16 @@
 set -eu
 
 # Encodes the file `script` for a buffer, and compares its decoding with the file `expected`.
+# The trace has to pass against both.
 round_trip() {
   "$PROGRAM" encode --buffer "$1" script > trace
   "$PROGRAM" decode trace > dialogue
   cmp expected dialogue
+  echo "matched $(grep -cE '^(SIM|Phone):' script), differed 0" > passed
+  for file in script dialogue; do
+    "$PROGRAM" check "$file" trace > report
+    cmp passed report
+  done
 }
 
 # 50,000 customers, each with another PIN, which the SIM repeats.
