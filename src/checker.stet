@@ -28,7 +28,14 @@ fn hide_if_paired(edit known: Secrets, step: Step, other: Step) {
   }
 }
 
+spec fn all_match(expected: [Step], found: [Step]) -> Bool {
+  expected.size == found.size
+    and every at in 0..expected.size { comparison.compare(expected[at], found[at]) is :matches }
+}
+
 fn pair_steps(expected: [Step], found: [Step], take known: Secrets) -> Report {
+  claim result.has_passed() == all_match(expected, found)
+
   var report = Report { differences: [], matched: 0, has_parted: false, secrets: known }
   for at in 0..max(expected.size, found.size) {
     is_pair = at < expected.size and at < found.size
@@ -51,6 +58,18 @@ fn pair_steps(expected: [Step], found: [Step], take known: Secrets) -> Report {
 }
 
 pub fn check(script: [u8], trace: [u8]) -> Report {
+  // There's a report only if neither file has a fault, and it passes exactly when every step of
+  // both is in a pair that matches.
+  claim if succeeds {
+    any rehearsal.transcribe(one) returned scripted {
+      any decoder.transcribe(other) returned captured {
+        one == script
+          and other == trace
+          and result.has_passed() == all_match(scripted.steps, captured.steps)
+      }
+    }
+  }
+
   expected = rehearsal.transcribe(script) catch fault { fail FileFault { side: :script, fault } }
   var found = decoder.transcribe(trace) catch fault { fail FileFault { side: :trace, fault } }
   found.secrets.add_all(expected.secrets)

@@ -329,6 +329,16 @@ pub fn decode(text: [u8]) -> Decoded {
 }
 
 pub fn transcribe(text: [u8]) -> Transcript {
+  // No fault is passed over, and no step or secret is lost.
+  claim any decode(input) returned whole {
+    input == text
+      and succeeds == (whole.fault is none)
+      and if succeeds {
+        result.steps.map(step => step.event) == whole.events.filter(event => event.is_step())
+          and identical(result.secrets, whole.secrets)
+      }
+  }
+
   Decoded { events, secrets: known, fault } = decode(text)
   if fault is some(found) { fail found }
   Transcript { steps: transcript.steps_among(events), secrets: known }

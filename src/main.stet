@@ -69,6 +69,12 @@ fn encode(input: [u8], options: EncodeOptions) {
 fn print_report(report: Report) { io.with_stdout(add => report.print(text => add(text))) }
 
 fn check(script: [u8], captured: [u8]) -> u8 {
+  claim if succeeds {
+    any checker.check(one, other) returned found {
+      one == script and other == captured and result == if found.has_passed() { 0 } else { 3 }
+    }
+  }
+
   report = checker.check(script, captured)
   print_report(report)
   if report.has_passed() { 0 } else { 3 }

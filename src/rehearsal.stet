@@ -49,8 +49,33 @@ fn play(edit phone: Session, step: script.Step) -> Event {
   }
 }
 
+spec fn is_choice(step: Step, item: Item, choice: Choice) -> Bool {
+  item.id == choice.id and choice.label == if step.omits_label { none } else { some(item.label) }
+}
+
+// Whether the step says what the script's line does.
+spec fn stands_for(step: Step, line: script.Line) -> Bool {
+  step.line == line.number and match line.step {
+    :start => step.event is :started
+    :show(shown) => step.event is :shown(same) and same == shown
+    :open(choice) => step.event is :opened(item) and is_choice(step, item, choice)
+    :answer(:select(choice)) =>
+      step.event is :answered(:selected(item)) and is_choice(step, item, choice)
+    :answer(:enter(text)) => step.event is :answered(:entered_hidden)
+      or (step.event is :answered(:entered(same, _)) and same == text)
+    :answer(:ok) => step.event is :answered(:ok)
+    :answer(:decline(reason)) => step.event == :answered(:declined(reason))
+  }
+}
+
 // Nothing is encoded, so the limits on what a field can hold don't apply.
 pub fn transcribe(text: [u8]) -> Transcript {
+  claim if succeeds {
+    script.read(text, allows_masks: true) returns lines
+      and result.steps.size == lines.size
+      and every at in 0..lines.size { stands_for(result.steps[at], lines[at]) }
+  }
+
   var phone = Session(), steps = List<Step>()
   for line in script.read(text, allows_masks: true) {
     event = play(edit phone, line.step) catch problem { fail Fault { line: line.number, problem } }

@@ -39,7 +39,7 @@ test "a text may be longer than a field, and a label may end in U+FFFF" {
   expect transcribe(`SIM: command 13 "A\u{ffff}"`).steps.size == 1
 }
 
-const lines: List<Text> = [
+const samples: List<Text> = [
   "",
   "SIM: main-menu \"\"\n1 \"Send\"",
   "SIM: menu \"\"\n1 \"Send\"",
@@ -56,7 +56,7 @@ const lines: List<Text> = [
 ]
 
 test "a script with no hidden question has the fault that encode finds, or none" {
-  text = [0, 1, 2].map(_ => lines[each(0..lines.size)]).join("\n")
+  text = [0, 1, 2].map(_ => samples[each(0..samples.size)]).join("\n")
   _ = encoder.encode(text) catch fault {
     expect transcribe(text) fails Fault { line: fault.line, problem: fault.problem }
     return

@@ -13,6 +13,8 @@ pub data Transcript { steps: List<Step>, secrets: Secrets }
 
 // The steps among a trace's events, each at the first line of its joined command.
 pub fn steps_among(take events: List<Event>) -> List<Step> {
+  claim result.map(step => step.event) == (old events).filter(event => event.is_step())
+
   var steps = List<Step>(), line = 0
   for event in take events {
     if event is :command(lines, _) { line = lines.first }
