@@ -22,6 +22,8 @@ pub fn Report.has_passed(self) -> Bool { @differences.is_empty() }
 
 // An entry that's paired with a hidden one counts as hidden too.
 fn hide_if_paired(edit known: Secrets, step: Step, other: Step) {
+  claim known.include(old known), hides_if_paired(known, step, other)
+
   if step.event is :answered(:entered(text, unfilled))
       and other.event is :answered(:entered_hidden) {
     session.add_readings(edit known, text, unfilled)
@@ -33,11 +35,38 @@ spec fn all_match(expected: [Step], found: [Step]) -> Bool {
     and every at in 0..expected.size { comparison.compare(expected[at], found[at]) is :matches }
 }
 
+spec fn hides_if_paired(known: Secrets, step: Step, other: Step) -> Bool {
+  if step.event is :answered(:entered(text, unfilled))
+      and other.event is :answered(:entered_hidden) {
+    known.remember(text) and known.remember(unfilled else "")
+  }
+}
+
+spec fn hides_pair(known: Secrets, expected: Step, found: Step) -> Bool {
+  hides_if_paired(known, expected, found) and hides_if_paired(known, found, expected)
+}
+
+// Whether each reading of an entry is a secret, wherever that entry is paired with a hidden one.
+spec fn hides_paired_entries(known: Secrets, expected: [Step], found: [Step]) -> Bool {
+  every at in 0..min(expected.size, found.size) {
+    if every i in 0..at { comparison.compare(expected[i], found[i]) is not :parts } {
+      hides_pair(known, expected[at], found[at])
+    }
+  }
+}
+
 fn pair_steps(expected: [Step], found: [Step], take known: Secrets) -> Report {
   claim result.has_passed() == all_match(expected, found)
+  claim result.secrets.include(old known), hides_paired_entries(result.secrets, expected, found)
 
   var report = Report { differences: [], matched: 0, has_parted: false, secrets: known }
   for at in 0..max(expected.size, found.size) {
+    invariant at <= expected.size, at <= found.size, report.matched <= at
+    invariant report.has_passed()
+      == every i in 0..at { comparison.compare(expected[i], found[i]) is :matches }
+    invariant report.secrets.include(old known)
+    invariant every i in 0..at { hides_pair(report.secrets, expected[i], found[i]) }
+
     is_pair = at < expected.size and at < found.size
     verdict = if is_pair { comparison.compare(expected[at], found[at]) } else { :parts }
     if verdict is :matches {
@@ -70,6 +99,17 @@ pub fn check(script: [u8], trace: [u8]) -> Report {
     }
   }
 
+  // It's masked with every hidden entry of both files.
+  claim if succeeds {
+    every rehearsal.transcribe(_) returned scripted {
+      every decoder.transcribe(_) returned captured {
+        result.secrets.include(scripted.secrets)
+          and result.secrets.include(captured.secrets)
+          and hides_paired_entries(result.secrets, scripted.steps, captured.steps)
+      }
+    }
+  }
+
   expected = rehearsal.transcribe(script) catch fault { fail FileFault { side: :script, fault } }
   var found = decoder.transcribe(trace) catch fault { fail FileFault { side: :trace, fault } }
   found.secrets.add_all(expected.secrets)
@@ -91,12 +131,15 @@ fn Difference.text(self, known: Secrets) -> Text {
     + signed_lines("+", @found, known)
 }
 
-fn Report.ending(self) -> Text {
+pub fn Report.ending(self) -> Text {
   parting = if @has_parted { "# the dialogues part here\n" } else { "" }
   "{parting}matched {@matched}, differed {@differences.size}\n"
 }
 
-pub fn Report.print<E>(self, add: fn(Str) fails E) {
+pub spec fn Report.listing(self) -> [u8] {
+  @differences.flat_map(difference => difference.text(@secrets).bytes)
+}
+
+pub fn Report.print_differences<E>(self, add: fn(Str) fails E) {
   for difference in @differences { add(difference.text(@secrets)) }
-  add(@ending())
 }

@@ -27,8 +27,8 @@ pub fn encoded(script: Str, buffer: Buffer = 255) -> Text {
 pub fn checked(script: [u8], trace: [u8]) -> Text {
   report = checker.check(script, trace) catch fault { return fault.describe() }
   var out = ""
-  report.print(text => out.add(text))
-  out
+  report.print_differences(text => out.add(text))
+  out + report.ending()
 }
 
 fn labels_of(shown: Prompt) -> List<Text> {

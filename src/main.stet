@@ -66,7 +66,11 @@ fn encode(input: [u8], options: EncodeOptions) {
   io.with_stdout(add => for turn in turns { add(trace.write(turn.exchanges(options.buffer))) })
 }
 
-fn print_report(report: Report) { io.with_stdout(add => report.print(text => add(text))) }
+fn print_differences(report: Report) {
+  claim if succeeds { io.printed() == report.listing() }
+
+  io.with_stdout(add => report.print_differences(text => add(text)))
+}
 
 fn check(script: [u8], captured: [u8]) -> u8 {
   claim if succeeds {
@@ -75,15 +79,23 @@ fn check(script: [u8], captured: [u8]) -> u8 {
     }
   }
 
+  // It prints the report and nothing else, so a fault prints nothing.
+  claim every checker.check(_, _) returned found {
+    fails or io.printed() == found.listing() + found.ending().bytes
+  }
+
+  claim if fails FileFault(_) { io.printed() is some([]) }
+
   report = checker.check(script, captured)
-  print_report(report)
+  print_differences(report)
+  io.with_stdout(add => add(report.ending()))
   if report.has_passed() { 0 } else { 3 }
 }
 
 fn run(command: Command) -> u8 {
   // Only main writes a message, and all that it learns of the input is a line and a problem.
   claim never uses Log
-  claim never uses Stdout except [decode, encode, print_report]
+  claim never uses Stdout except [decode, encode, check]
 
   match command {
     :decode(file, options) => decode(read_input(file), options)

@@ -4,6 +4,7 @@ import ./problem { Fault, Problem }
 import ./prompt { Fetched, Item, Prompt }
 import ./response { Response }
 import ./script { Action, Choice }
+import ./secrets { Secrets }
 import ./session { Answer, Session }
 import ./transcript { Step, Transcript }
 
@@ -35,6 +36,12 @@ pub fn open_item(phone: Session, choice: Choice) -> Item {
 }
 
 fn play(edit phone: Session, step: script.Step) -> Event {
+  claim phone.secrets.include(old phone.secrets)
+  claim if succeeds and step is :show(shown) { phone.open?.prompt == shown }
+  claim if (old phone).is_prompt_hidden() and step is :answer(:enter(entry)) {
+    phone.secrets.remember(entry)
+  }
+
   match step {
     :start => {
       phone.restart()
@@ -68,16 +75,32 @@ spec fn stands_for(step: Step, line: script.Line) -> Bool {
   }
 }
 
+// Whether each entry that follows a hidden question is a secret.
+spec fn has_every_entry(known: Secrets, lines: [script.Line]) -> Bool {
+  every at in 1..lines.size {
+    if lines[at - 1].step is :show(:question(question))
+        and question.is_hidden
+        and lines[at].step is :answer(:enter(entry)) {
+      known.remember(entry)
+    }
+  }
+}
+
 // Nothing is encoded, so the limits on what a field can hold don't apply.
 pub fn transcribe(text: [u8]) -> Transcript {
   claim if succeeds {
     script.read(text, allows_masks: true) returns lines
       and result.steps.size == lines.size
       and every at in 0..lines.size { stands_for(result.steps[at], lines[at]) }
+      and has_every_entry(result.secrets, lines)
   }
 
   var phone = Session(), steps = List<Step>()
-  for line in script.read(text, allows_masks: true) {
+  lines = script.read(text, allows_masks: true)
+  for at, line in lines {
+    invariant has_every_entry(phone.secrets, lines[..at])
+    invariant if at > 0 and lines[at - 1].step is :show(shown) { phone.open?.prompt == shown }
+
     event = play(edit phone, line.step) catch problem { fail Fault { line: line.number, problem } }
     omits_label = line.step is :open(choice) | :answer(:select(choice)) and choice.label is none
     steps.push(Step { line: line.number, event, omits_label })

@@ -48,6 +48,8 @@ pub fn Secrets.add(edit self, entry: Str) {
 }
 
 pub fn Secrets.add_all(edit self, other: Secrets) {
+  claim @include(old self), @include(other)
+
   for entry in other.entries { @add_chars(entry) }
   if other.is_incomplete { @mark_incomplete() }
 }

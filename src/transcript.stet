@@ -31,3 +31,12 @@ pub fn Step.text(self, known: Secrets) -> Text {
     else => @event.text(known)
   }
 }
+
+// What's printed for a step tells nothing about the characters that the masking hides.
+pub proof fn only_masked_text_is_printed(one: Step, other: Step, known: Secrets) {
+  require dialogue.events_alike(one.event, other.event, known), one.omits_label == other.omits_label
+
+  claim one.text(known) == other.text(known)
+
+  dialogue.only_masked_text_is_printed(one.event, other.event, known)
+}

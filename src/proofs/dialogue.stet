@@ -36,7 +36,7 @@ spec fn prompts_alike(one: Prompt, other: Prompt, known: Secrets) -> Bool {
   }
 }
 
-spec fn events_alike(one: Event, other: Event, known: Secrets) -> Bool {
+pub spec fn events_alike(one: Event, other: Event, known: Secrets) -> Bool {
   match one {
     :shown(a) => other is :shown(b) and prompts_alike(a, b, known)
     :answered(:selected(a)) => other is :answered(:selected(b)) and items_alike(a, b, known)
