@@ -93,11 +93,7 @@ fn Secrets.longest_among(self, sizes: [Size], text: [Char], at: Size) -> Size {
   }
 
   var longest: Size = 0
-  for index, size in sizes {
-    invariant every end in at + longest + 1..=text.size {
-      if @has(text[at..end]) { not sizes[..index].has(end - at) }
-    }
-
+  for size in sizes {
     if longest < size <= text.size - at and @entries.has(text[at..at + size]) { longest = size }
   }
 

@@ -32,12 +32,7 @@ proof fn first_place_will_do(pattern: [u8], text: [u8], from: Int, run: Int) {
     == (text[from..].find_bytes(pattern[..run]) is some(gap)
       and fits_later(after_stars(pattern[run..]), text, from + gap + run))
 
-  piece = pattern[..run]
-  prove every start in from..=text.size {
-    appears_at(text, piece, start) == appears_at(text[from..], piece, start - from)
-  }
-
-  if text[from..].find_bytes(piece) is some(gap) {
+  if text[from..].find_bytes(pattern[..run]) is some(gap) {
     prove fits(pattern, text, from + gap)
       == fits_later(after_stars(pattern[run..]), text, from + gap + run)
   }
