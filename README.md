@@ -1,11 +1,13 @@
 # simmenu
 
 Decodes the exchanges between a phone and a test SIM into the wallet menus that a customer would
-see, with hidden entries masked. It also encodes a scripted dialogue for a phone with a small buffer.
+see, with hidden entries masked. It also encodes a scripted dialogue for a phone with a small buffer,
+and checks a trace against the dialogue that was expected.
 
     stet release -o out/simmenu
     out/simmenu decode examples/change-pin.trace
     out/simmenu encode --buffer 16 examples/send-money.script | out/simmenu decode --commands
+    out/simmenu check examples/change-pin.script examples/change-pin.trace
 
 The first example prints:
 
@@ -24,14 +26,14 @@ The first example prints:
     SIM:   show "Your PIN is now ****"
     Phone: ok
 
-- Both commands read standard input if there's no file, or it's `-`.
+- `decode` and `encode` read standard input if there's no file, or it's `-`.
 - In traces and scripts, LF, CR LF and a lone CR each end one line, however they're mixed.
 - `decode --commands` also lists each joined command, with the lines that it took.
 - `encode --buffer BYTES` sets the most data in one message, from 1 to 255 (the default). Headers
   and status bytes don't count. **A script and its trace hold the real PIN.**
 - The exit code is 1 for a fault in the input, and 2 for a wrong command line or a failed read or
   write, or 141 if the reader of a pipe goes away. A fault is reported by its line, and never quotes
-  the input. `decode` prints the dialogue up to the fault, and `encode` prints nothing.
+  the input. `decode` prints the dialogue up to the fault, and the other commands print nothing.
 - If a fault stops `decode`, **every text is printed as `"****"`**, since one of them may hold an
   entry that wasn't reached. To read them anyway, decode just the lines before the faulty command,
   as in `head -n 21 FILE | out/simmenu decode`. That masks only the entries in those lines.
@@ -54,6 +56,31 @@ written as `\u{d}`.
 | `Phone: enter "Text"` | Answers an `ask` |
 | `Phone: ok` | Answers any other prompt |
 | `Phone: back`, `cancel`, `timeout`, `help` or `unable` | Declines a prompt |
+
+## Checking a trace
+`check SCRIPT [TRACE]` exits with 0 if nothing differed, and else with 3. The example above prints:
+
+    script line 14, trace line 30
+    - SIM:   show "PIN changed. Ref ****"
+    + SIM:   show "Your PIN is now ****"
+    matched 9, differed 1
+
+- Either file may be `-` for standard input, which is the default for TRACE, but not both. A fault
+  says `script line 4:` or `trace line 7:`, and if both have one, it's the script's.
+- The script follows the rules of `encode`, except that `enter ****` may answer a hidden question,
+  a text may be of any size, and a label may end in U+FFFF.
+- A step is a `SIM:` or `Phone:` line, with its items. The steps are paired in order, so polls,
+  retries, and refused or skipped commands make no difference. A trace's step is at the first line of
+  its joined command, which for a prompt is its FETCH.
+- A pair matches if it has the same words, numbers and order of items, and its texts match. A label
+  that's left out after `open` or `select` isn't compared.
+- A script's text has to match all of the trace's text, before masking, so the two sides of a report
+  may look alike. **Four or more stars stand for any characters,** or none. Fewer are just stars.
+- Two `enter` steps match if either is hidden, and both entries then count as hidden. Every printed
+  text is masked with the hidden entries of both files.
+- The dialogues part where the word after `SIM:` or `Phone:` differs, or the number after `open`,
+  `select` or `command`, or where just one has ended, as in `script line 9, trace end`. `check` then
+  prints `# the dialogues part here`, and pairs nothing more.
 
 ## Traces
 The protocol is this subset of the SIM Toolkit's, with no checksum. Each line is one message in hex,
@@ -133,7 +160,18 @@ from its fields.
   fills seven spare bits. Which codes they are is only tested.
 - A field reads back as it was written.
 - No input makes the program panic. It can run out of memory, since it holds the whole input and the
-  whole dialogue: a trace of 570 MB took 1.6 GB and 7 seconds.
+  whole dialogue: a trace of 570 MB took 1.6 GB and 7 seconds. Checking one of 350 MB against a
+  script of 115 MB took about the same.
+
+The proofs about `check` begin with the steps that were read from the script's lines, and with the
+trace's events.
+- **It exits with 0 only if every step of both files is in a pair that matches,** and neither file
+  has a fault. It exits with 3 only if some step isn't. A fault prints nothing on standard output.
+  Deciding whether one pair matches or parts is only tested, apart from the next rule.
+- Matching a text gives the same answer as trying every length for every run of four or more stars.
+- **Its report is masked** with every entry that follows a hidden question in the script, every hidden
+  entry of the trace, and each reading of an entry that's paired with a hidden one. It prints nothing
+  else, and a step prints the same whatever characters the masking hides.
 
 **Only tested**
 - Reading and writing the lines of traces and scripts, statuses, alphabets, prompts and responses.
@@ -151,6 +189,10 @@ from its fields.
   tests lose, repeat, cut and turn round each line, flip each bit, and put malformed responses in
   each kind of command.
 - That a script decodes to its own dialogue, whatever the buffer and the retries.
+- That a trace passes `check` against its own decoded dialogue, and an encoded script against that
+  script, whatever the buffer.
+- Which pairs `check` reports, with their lines and counts, against a model. That hundreds of runs of
+  stars stay quick against the longest texts.
 
 **Not guaranteed**
 - **A mask inside a number that the reader knows can give the PIN away.** If the PIN is 2000, then
@@ -160,5 +202,7 @@ from its fields.
   the true PIN then isn't masked where the SIM shows it. A copy of a PIN that's damaged or reworded
   isn't masked either, and nor is a PIN whose chain was refused and then sent again with other digits
   in the part that hadn't been sent.
+- If the SIM forgets to hide a PIN, `check` only knows that from the script's `enter` that it's paired
+  with. So it isn't masked if the dialogues part first, and nor is another attempt that was refused.
 - Masking is slow on a text that keeps repeating the first eight characters of long entries. With
   entries of 255 lengths that begin with a run of ones, each notice of 65,000 ones took a second.

@@ -3,6 +3,8 @@ import server/scenarios { CommandResult, run_command, start_command }
 
 const change_pin: [u8] = embed "../examples/change-pin.trace"
 
+const change_pin_script: [u8] = embed "../examples/change-pin.script"
+
 const send_money: [u8] = embed "../examples/send-money.script"
 
 const change_pin_dialogue = """
@@ -193,6 +195,20 @@ test "check exits with 3 for a difference, 1 for a fault and 2 for a missing fil
     expect run_command(each("check - x", "check x"), input: "Phone: ok")
       == CommandResult { exit_code: 2, stderr: "simmenu: \"x\": no such file or folder\n" }
     expect run_command("check").exit_code == 2
+  })
+}
+
+test "README.md's example of check" with scenarios {
+  with_tool(() => {
+    stdout = """
+      script line 14, trace line 30
+      - SIM:   show "PIN changed. Ref ****"
+      + SIM:   show "Your PIN is now ****"
+      matched 9, differed 1
+
+      """
+    expect run_command("check - pin.trace", input: change_pin_script)
+      == CommandResult { exit_code: 3, stdout }
   })
 }
 
