@@ -5,7 +5,7 @@ import ./problem { Fault }
 import ./rehearsal
 import ./secrets { Secrets }
 import ./session
-import ./transcript { Step, Transcript }
+import ./transcript { Step }
 
 pub type Side = script | trace
 pub data FileFault { side: Side, fault: Fault }
@@ -13,7 +13,7 @@ pub data FileFault { side: Side, fault: Fault }
 pub fn FileFault.describe(self) -> Text { "{@side.name} {@fault.describe()}" }
 
 // A step is none if its dialogue has ended.
-data Difference { expected: Step?, found: Step? }
+pub data Difference { expected: Step?, found: Step? }
 
 // The steps aren't masked yet, so they're private.
 pub type Report { differences: List<Difference>, matched: Size, has_parted: Bool, secrets: Secrets }
@@ -129,6 +129,27 @@ fn Difference.text(self, known: Secrets) -> Text {
   "script {place(@expected)}, trace {place(@found)}\n"
     + signed_lines("-", @expected, known)
     + signed_lines("+", @found, known)
+}
+
+spec fn sides_alike(one: Step?, other: Step?, known: Secrets) -> Bool {
+  a = one else return other is none
+  other is some(b) and a.line == b.line and transcript.steps_alike(a, b, known)
+}
+
+// What's printed for a difference tells nothing about the characters that the masking hides.
+pub proof fn only_masked_text_is_printed(one: Difference, other: Difference, known: Secrets) {
+  require sides_alike(one.expected, other.expected, known)
+  require sides_alike(one.found, other.found, known)
+
+  claim one.text(known) == other.text(known)
+
+  if one.expected is some(a) and other.expected is some(b) {
+    transcript.only_masked_text_is_printed(a, b, known)
+  }
+
+  if one.found is some(a) and other.found is some(b) {
+    transcript.only_masked_text_is_printed(a, b, known)
+  }
 }
 
 pub fn Report.ending(self) -> Text {

@@ -32,9 +32,13 @@ pub fn Step.text(self, known: Secrets) -> Text {
   }
 }
 
+pub spec fn steps_alike(one: Step, other: Step, known: Secrets) -> Bool {
+  dialogue.events_alike(one.event, other.event, known) and one.omits_label == other.omits_label
+}
+
 // What's printed for a step tells nothing about the characters that the masking hides.
 pub proof fn only_masked_text_is_printed(one: Step, other: Step, known: Secrets) {
-  require dialogue.events_alike(one.event, other.event, known), one.omits_label == other.omits_label
+  require steps_alike(one, other, known)
 
   claim one.text(known) == other.text(known)
 
