@@ -1,11 +1,10 @@
 # Notes
 
 ## Open questions
-1. Should `check` mask more when the SIM forgets to hide a PIN? The ticket hides such an entry when
-   it's paired with a hidden `enter`, and `check` does just that. So it shows if the dialogues part
-   at that step or before it, and so does the echo of another attempt that the SIM refused.
-2. Should `select 1 "Send****"` be allowed below the script's own item `1 "Send money"`? It's a fault
-   today, since the script follows the rules of `encode`, where the two labels have to be the same.
+1. Should `decode` say anything when a PIN breaks its question's limits? The ticket makes no
+   exception for one, but its comments would give a PIN's characters and length, against rule 1. So a
+   hidden entry gets no comment, and a visible one gets none about what's masked in it. README.md has
+   the details.
 
 ## Rules that must always hold
 1. What I enter at a hidden prompt never shows in decoded output or in an error message, even if
@@ -22,6 +21,7 @@
    encoded script passes against that script, whatever the buffer.
 9. `check` exits with 0 only if every step of both files is in a pair that matches.
 10. A hidden entry of either file never shows in anything that `check` prints.
+11. An entry that keeps to its question's limits gets no comment.
 
 ## Other rules
 - An entry is hidden if either the open prompt or its response's details say so, whichever command
@@ -51,8 +51,10 @@
   still to fetch. That last fault leaves the texts showing, since every command has been read.
 - Restarting the phone drops its main menu and any prompt, whether it's open or still to fetch.
 - Two items of one menu can't have the same number.
-- An entry isn't checked against its question's length or `digits`, so that a script can try a wrong
-  one, and no message tells a PIN's length.
+- An entry that breaks its question's length or `digits` is no fault, so that a script can try one.
+  Only `decode` points it out, and no comment or message tells a PIN's length.
+- If the characters that a comment lists spell a hidden entry once the digits are left out, they're
+  masked too.
 - A script that begins with a prompt is encoded with a STATUS poll first. `encode` writes no retries.
 - A prompt or an entry has to fit in one field, of 65,535 bytes.
 - `encode` refuses a title or a label that ends in U+FFFF, at its prompt's line. It would be read as
@@ -64,3 +66,6 @@
 - Stars in a script's hidden entry are just stars to the masking: `"48****"` doesn't mask "4821".
 - `check` reads both files before it looks for faults, so a failed read exits with 2 even if the
   other file has a fault.
+- If the SIM forgets to hide a PIN, `check` masks it only where it's paired with a hidden `enter`.
+- `select 1 "Send****"` below the script's own item `1 "Send money"` is a fault to `check`, as it is to
+  `encode`.
