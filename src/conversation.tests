@@ -153,13 +153,19 @@ fn Model.transmit(edit self, step: Step) {
   }
 }
 
-fn Model.respond(edit self, choice: Choice) {
+fn Model.respond(edit self, choice: Choice, place: Str) {
   screen = @open else fail Problem.no_prompt
   match screen {
     _ if choice.goes_back => @say("Phone: back")
     :menu(_) if choice.id == 0 => fail Problem.not_on_menu
     :menu(labels) => @say("Phone: select {item(labels, choice.id)}")
-    :question(_) => @say("Phone: enter \"{choice.entry.text}\"")
+    :question(_) => {
+      @say("Phone: enter \"{choice.entry.text}\"")
+      length = choice.entry.text.char_count()
+      if length > 9 {
+        @say("{place}: the entry's length is {length}, and the most is 9")
+      }
+    }
     :pin_question(_) => @say("Phone: enter ****")
     :main_menu(_) | :notice(_) | :sms(_) => @say("Phone: ok")
   }
@@ -192,7 +198,7 @@ fn Model.carry_out(edit self, action: Action, place: Str) {
       @open = screen
       @say("SIM:   {screen.printed()}")
     }
-    :respond(choice) => @respond(choice)
+    :respond(choice) => @respond(choice, place)
   }
 }
 
@@ -248,6 +254,20 @@ fn Model.play(edit self, round: Round) {
   @run_if_valid(Step { ..plainly(:respond(round.choice)), coding: round.coding })
 }
 
+// No wording has four stars in it, so those are a mask.
+fn without_masked_lengths(printed: Str) -> Text {
+  var kept = "", previous: Str = ""
+  for line in printed.lines() {
+    if not (line.contains("the entry's length") and previous.contains("****")) {
+      kept.add("{line}\n")
+    }
+
+    previous = line
+  }
+
+  kept
+}
+
 // No wording has a quote in it, so every second piece is a text.
 fn Model.printed(self) -> Text {
   var pieces = @unmasked.split('"').map(piece => copy piece)
@@ -258,7 +278,7 @@ fn Model.printed(self) -> Text {
 
   notice = if @fault is not none and pieces.size > 1 { withheld } else { "" }
   fault = @fault else @pending_line.map(line => Fault { line, problem: :never_fetched })
-  pieces.join("\"") + notice + (fault?.describe() else "")
+  without_masked_lengths(pieces.join("\"")) + notice + (fault?.describe() else "")
 }
 
 fn Model.decoded(self) -> Text { decoded(@wire.lines().join("\n"), lists_commands: true) }

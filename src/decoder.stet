@@ -2,9 +2,10 @@
 import ./dialogue { Event }
 import ./exchange { Exchange, Instruction }
 import ./joiner { Command, Joiner }
+import ./limits
 import ./problem { Fault, Problem }
-import ./prompt
-import ./response
+import ./prompt { Fetched }
+import ./response { Response }
 import ./secrets { Secrets }
 import ./session { Session, is_remembered }
 import ./trace { Lines }
@@ -36,6 +37,15 @@ fn instruction_of(command: Command) -> Instruction? {
   Instruction.all.first_where(known => known.code == command.instruction)
 }
 
+// A comment for each limit of the open question that this response's entry breaks. A hidden entry
+// gets none, since they would tell its length and its characters.
+fn breaches(open: Fetched?, given: Response, lines: Lines) -> List<Event> {
+  some(:question(question)) = open?.prompt else return []
+  entry = given.text else return []
+  if question.is_hidden or given.declined is not none { return [] }
+  limits.broken_by(entry, question).map(limit => Event.broke(lines, limit, entry))
+}
+
 // The SIM carried out this command.
 fn Decoder.accept(edit self, instruction: Instruction?, command: Command, lines: Lines) {
   proved require @fragment is none
@@ -55,8 +65,10 @@ fn Decoder.accept(edit self, instruction: Instruction?, command: Command, lines:
     }
     some(:terminal_response) => {
       (details, given) = response.read(command.sent)
+      comments = breaches(@session.open, given, lines)
       answer = @session.answer(details, given)
       @events.push(:answered(answer))
+      for comment in take comments { @events.push(comment) }
     }
     some(:envelope) => {
       id = response.read_selection(command.sent)
@@ -347,7 +359,7 @@ pub fn transcribe(text: [u8]) -> Transcript {
 // Each event in order, masked by the secrets of the whole trace.
 pub spec fn Decoded.listing(self, lists_commands: Bool) -> [u8] {
   @events.flat_map(event => {
-    if lists_commands or event is not :command(_, _) {
+    if (lists_commands or event is not :command(_, _)) and not event.is_withheld(@secrets) {
       "{event.text(@secrets)}\n".bytes
     } else {
       []
@@ -357,6 +369,8 @@ pub spec fn Decoded.listing(self, lists_commands: Bool) -> [u8] {
 
 pub fn Decoded.print<E>(self, lists_commands: Bool, add: fn(Str) fails E) {
   for event in @events {
-    if lists_commands or event is not :command(_, _) { add("{event.text(@secrets)}\n") }
+    if (lists_commands or event is not :command(_, _)) and not event.is_withheld(@secrets) {
+      add("{event.text(@secrets)}\n")
+    }
   }
 }

@@ -46,6 +46,8 @@ test "a packed PIN that's filled with zeros is masked both ways, and a visible e
   expect decoded(trace).lines() == [
     `SIM:   ask "Till" digits 7-7`,
     `Phone: enter "7700215@"`,
+    "# lines 5-6: the entry's length is 8, and the most is 7",
+    `# lines 5-6: the entry has "@" where only digits are allowed`,
     `SIM:   ask "PIN" hidden digits 4-8`,
     "Phone: enter ****",
     `SIM:   show "PIN **** or **** set"`,

@@ -1,5 +1,6 @@
 // The dialogue that a trace decodes to, and how it's printed.
 import ./exchange { Instruction }
+import ./limits { Limit }
 import ./prompt { Item, Menu, Prompt, Question }
 import ./secrets { Secrets }
 import ./session { Answer }
@@ -15,12 +16,24 @@ pub type Event =
   | command(Lines, Instruction?)  // Each command gives this first, whatever else it gives.
   | refused(Lines, Instruction?, status: u16)
   | skipped(Lines)
+  | broke(Lines, Limit, entry: Text)
   | texts_withheld
 
 // Whether it's printed as a SIM: or Phone: line, and not as a comment.
 pub table Event.is_step(self) -> Bool {
-  :started or :shown(_) or :answered(_) or :opened(_)                   => true
-  :command(_, _) or :refused(_, _, _) or :skipped(_) or :texts_withheld => false
+  :started or :shown(_) or :answered(_) or :opened(_)                                      => true
+  :command(_, _) or :refused(_, _, _) or :skipped(_) or :broke(_, _, _) or :texts_withheld => false
+}
+
+// Whether it's a comment on something that's masked. An entry's length would tell that of a PIN in
+// it, and the characters that aren't digits may all be the PIN's.
+pub fn Event.is_withheld(self, known: Secrets) -> Bool {
+  :broke(_, limit, entry) = self else return false
+  chars = entry.char_list()
+  match limit {
+    :least(_) | :most(_) => known.mask_any_of(chars)
+    :digits => limits.non_digits(known.masked(chars)).is_empty()
+  }
 }
 
 // Other statuses aren't printed, since a reply that was cut short may end in a PIN and not a
@@ -52,8 +65,8 @@ fn in_quotes(text: [Char]) -> Text {
   out + "\""
 }
 
-// Every text from the trace has to be printed through this. It masks before it escapes, since an
-// entry wouldn't be recognized afterward.
+// Every text from the trace has to be masked before it's escaped, since an entry wouldn't be
+// recognized afterward.
 fn quoted(text: Str, known: Secrets) -> Text { in_quotes(known.masked(text.char_list())) }
 
 fn item_text(item: Item, known: Secrets) -> Text { "{item.id} {quoted(item.label, known)}" }
@@ -90,6 +103,20 @@ fn answer_text(answer: Answer, known: Secrets) -> Text {
   }
 }
 
+// It goes by the masked entry, since a PIN wouldn't be recognized without its digits. The mask's
+// own stars count as digits. What's left is masked again, in case that spells a PIN.
+fn breach_text(limit: Limit, entry: Str, known: Secrets) -> Text {
+  shown = known.masked(entry.char_list())
+  match limit {
+    :least(least) => "the entry's length is {shown.size}, and the least is {least}"
+    :most(most) => "the entry's length is {shown.size}, and the most is {most}"
+    :digits => {
+      others = known.masked(limits.non_digits(shown))
+      "the entry has {in_quotes(others)} where only digits are allowed"
+    }
+  }
+}
+
 fn title_of(instruction: Instruction?) -> Str {
   if instruction is some(known) { known.title } else { "an unknown command" }
 }
@@ -107,6 +134,7 @@ pub fn Event.text(self, known: Secrets) -> Text {
     :refused(lines, instruction, status) =>
       "{place(lines)}: the SIM refused {title_of(instruction)} ({refusal_text(status)})"
     :skipped(lines) => "{place(lines)}: skipped a command that isn't a part of the dialogue"
+    :broke(lines, limit, entry) => "{place(lines)}: {breach_text(limit, entry, known)}"
     :texts_withheld => "# every text is masked, since a hidden entry may be in the unread part"
   }
 }
@@ -145,5 +173,6 @@ pub spec fn is_coherent(events: [Event]) -> Bool {
     :answered(:ok) => screen is some(:main_menu(_) | :notice(_) | :other(_, _))
     :answered(:declined(_)) => screen is not none
     :started | :command(_, _) | :refused(_, _, _) | :skipped(_) | :texts_withheld => true
+    :broke(_, _, _) => true
   }
 }

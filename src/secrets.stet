@@ -107,6 +107,15 @@ pub spec fn Secrets.occur_in(self, text: [Char]) -> Bool {
   }
 }
 
+pub fn Secrets.mask_any_of(self, text: [Char]) -> Bool {
+  if @is_incomplete { return true }
+  for at in 0..text.size {
+    if @longest_at(text, at) > 0 { return true }
+  }
+
+  false
+}
+
 // Whether the only entries in the text are ones with a star, which may be a part of a mask.
 pub spec fn Secrets.are_absent_from(self, text: [Char]) -> Bool {
   every start in 0..text.size {

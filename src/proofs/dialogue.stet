@@ -42,6 +42,10 @@ pub spec fn events_alike(one: Event, other: Event, known: Secrets) -> Bool {
     :answered(:selected(a)) => other is :answered(:selected(b)) and items_alike(a, b, known)
     :answered(:entered(a, _)) => other is :answered(:entered(b, _)) and texts_alike(a, b, known)
     :opened(a) => other is :opened(b) and items_alike(a, b, known)
+    :broke(lines, limit, a) => other is :broke(other_lines, other_limit, b)
+      and lines == other_lines
+      and limit == other_limit
+      and texts_alike(a, b, known)
 
     // These hold no text.
     :answered(:ok | :entered_hidden | :declined(_)) => other == one
