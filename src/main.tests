@@ -221,3 +221,9 @@ pub fn expect_check(operands: Str, script: Str, captured: Str, expected: Command
     expect run_command("check {operands}", input: input) == expected
   })
 }
+
+pub fn expect_output(arguments: Str, input: Str, stdout: Str) {
+  with_tool(() => {
+    expect run_command(arguments, input: input) == CommandResult { stdout }
+  })
+}
