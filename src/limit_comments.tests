@@ -1,4 +1,5 @@
-// The comments on an entry that breaks its limits, where they meet the masking.
+// The comments on an entry that breaks its limits: against a model, and where they meet the
+// masking.
 import ./dialogue { Event }
 import ./helpers { checked, decoded, encoded, withheld }
 import ./secrets { Secrets }
@@ -12,6 +13,63 @@ fn before_pin(limits: Str, entry: Str, pin: Str) -> List<Text> {
   output = decoded(encoded(asking(limits, entry) + asking("hidden 0-255", pin)))
   lines = output.lines()
   lines[1..lines.size - 2].map(line => copy line)
+}
+
+// Each is one character, written as it is between quotes.
+table Key         | text: Str | is_digit: Bool {
+  zero            | "0"       | true
+  nine            | "9"       | true
+  star            | "*"       | true
+  hash            | "#"       | true
+  plus            | "+"       | true
+  comma           | ","       | false
+  space           | " "       | false
+  euro            | "€"       | false
+  cedi            | "₵"       | false
+  quote           | `\"`      | false
+  carriage_return | `\u{d}`   | false
+}
+
+type Length = Int where 0 <= it <= 8
+type Keys = List<Key> where it.size <= 8
+type Attempt { keys: Keys, least: Length, most: Length?, wants_digits: Bool }
+
+fn Attempt.steps(self) -> Text {
+  "SIM:   ask \"\"{if @wants_digits { " digits" } else { "" }} {@least}-{@most else 255}\n"
+    + "Phone: enter \"{@keys.map(key => key.text).join("")}\"\n"
+}
+
+fn Attempt.comments(self) -> List<Text> {
+  var out = List<Text>()
+  length = @keys.size
+  if length < @least {
+    out.push("the entry's length is {length}, and the least is {@least}")
+  }
+
+  if @most is some(most) and length > most {
+    out.push("the entry's length is {length}, and the most is {most}")
+  }
+
+  others = @keys.filter(key => not key.is_digit).map(key => key.text).join("")
+  if @wants_digits and others != "" {
+    out.push("the entry has \"{others}\" where only digits are allowed")
+  }
+
+  out
+}
+
+test "each entry gets the comments that the model gives for its own question" (
+  attempts: List<Attempt>,
+) {
+  var expected = ""
+  for at, attempt in attempts {
+    expected.add(attempt.steps())
+    for comment in attempt.comments() {
+      expected.add("# lines {4 * at + 5}-{4 * at + 6}: {comment}\n")
+    }
+  }
+
+  expect decoded(encoded(attempts.map(attempt => attempt.steps()).join(""))) == expected
 }
 
 test "a hidden entry gets no comment, whichever limit it breaks" {
