@@ -2,7 +2,7 @@
 import ./dialogue { Event }
 import ./exchange { Exchange, Instruction }
 import ./joiner { Command, Joiner }
-import ./limits
+import ./limits { Limit }
 import ./problem { Fault, Problem }
 import ./prompt { Fetched }
 import ./response { Response }
@@ -68,7 +68,8 @@ fn Decoder.accept(edit self, instruction: Instruction?, command: Command, lines:
       comments = breaches(@session.open, given, lines)
       answer = @session.answer(details, given)
       @events.push(:answered(answer))
-      for comment in take comments { @events.push(comment) }
+      proof dialogue.comments_change_nothing(@events, comments)
+      @events.append(comments)
     }
     some(:envelope) => {
       id = response.read_selection(command.sent)
@@ -117,6 +118,19 @@ fn Decoder.check_resend(edit self, command: Command) {
     some(:terminal_profile | :fetch) if not is_refused => fail fragment.fault()
     else => {}
   }
+}
+
+// Whether the SIM accepted this entry in answer to a visible question, one of whose limits it
+// breaks.
+spec fn sends_breach(command: Command, open: Fetched?, limit: Limit, entry: Text) -> Bool {
+  command.instruction == 0x14
+    and command.ending is not :refused(_)
+    and response.read(command.sent) returns (_, given)
+    and given.declined is none
+    and given.text == entry
+    and open?.prompt is some(:question(question))
+    and not question.is_hidden
+    and limits.breaks(entry.char_list(), question, limit)
 }
 
 // The claims give instructions by their codes in README.md, and not by the program's table.
@@ -180,6 +194,18 @@ fn Decoder.apply(edit self, command: Command, lines: Lines) {
   }
 
   claim (old @events).is_prefix_of(@events)
+
+  // It adds just the comments on limits that are due.
+  claim if succeeds {
+    every limit: Limit {
+      every entry: Text {
+        every at: Lines {
+          @events[old @events.size..].has(:broke(at, limit, entry))
+            == (at == lines and sends_breach(command, old @session.open, limit, entry))
+        }
+      }
+    }
+  }
 
   // Nothing else takes back an announcement.
   claim if succeeds and command.instruction is not (0x10 | 0x12) {

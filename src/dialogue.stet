@@ -159,7 +159,8 @@ pub spec fn main_menu_after(events: [Event]) -> [Item] {
   }
 }
 
-// Whether each answer fits the prompt that's printed above it.
+// Whether each answer fits the prompt that's printed above it, and each comment on an entry
+// comes straight after that entry or its other comments.
 pub spec fn is_coherent(events: [Event]) -> Bool {
   last = events.last() else return true
   earlier = events[..events.size - 1]
@@ -172,7 +173,8 @@ pub spec fn is_coherent(events: [Event]) -> Bool {
     :answered(:entered_hidden) => screen is some(:question(question)) and question.is_hidden
     :answered(:ok) => screen is some(:main_menu(_) | :notice(_) | :other(_, _))
     :answered(:declined(_)) => screen is not none
+    :broke(_, _, entry) =>
+      earlier.last() is some(:answered(:entered(text, _)) | :broke(_, _, text)) and text == entry
     :started | :command(_, _) | :refused(_, _, _) | :skipped(_) | :texts_withheld => true
-    :broke(_, _, _) => true
   }
 }

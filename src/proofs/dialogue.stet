@@ -1,4 +1,5 @@
-// Proves that every text of every event is printed through the masking.
+// Proves that every text of every event is printed through the masking, and that the comments on an
+// entry leave the dialogue as it was.
 part of dialogue
 
 // These say that two values differ at most in what the masking hides. They list each part that may
@@ -67,5 +68,22 @@ pub proof fn only_masked_text_is_printed(one: Event, other: Event, known: Secret
 
   if one is :shown(:main_menu(a) | :menu(a)) and other is :shown(:main_menu(b) | :menu(b)) {
     menus_print_alike(a, b, known)
+  }
+}
+
+pub proof fn comments_change_nothing(events: [Event], comments: [Event]) {
+  require is_coherent(events)
+  require every comment in comments {
+    comment is :broke(_, _, entry)
+      and events.last() is some(:answered(:entered(text, _)))
+      and text == entry
+  }
+
+  claim is_coherent(events + comments)
+  claim on_screen(events + comments) == on_screen(events)
+  claim main_menu_after(events + comments) == main_menu_after(events)
+
+  if not comments.is_empty() {
+    comments_change_nothing(events, comments[..comments.size - 1])
   }
 }
