@@ -28,6 +28,15 @@ pub table Event.is_step(self) -> Bool {
 // Whether it's a comment on something that's masked. An entry's length would tell that of a PIN in
 // it, and the characters that aren't digits may all be the PIN's.
 pub fn Event.is_withheld(self, known: Secrets) -> Bool {
+  claim result == match self {
+    :broke(_, :digits, text) => not limits.has_non_digit(known.visible(text.char_list()))
+    :broke(_, _, text) => known.is_incomplete or known.occur_in(text.char_list())
+    else => false
+  }
+
+  // If a fault has stopped the decoding, any entry may be a PIN, so nothing is said of it.
+  claim if known.is_incomplete and self is :broke(_, _, _) { result }
+
   :broke(_, limit, entry) = self else return false
   chars = entry.char_list()
   match limit {

@@ -11,13 +11,16 @@ fn is_on_keypad(char: Char) -> Bool { char is '0'..='9' | '*' | '#' | '+' }
 // The characters that `digits` doesn't allow, in order and with repeats.
 pub fn non_digits(entry: [Char]) -> List<Char> { entry.filter(char => not is_on_keypad(char)) }
 
+pub spec fn has_non_digit(entry: [Char]) -> Bool {
+  any char in entry { char is not ('0'..='9' | '*' | '#' | '+') }
+}
+
 // Whether the question sets this limit, and the entry breaks it.
 pub spec fn breaks(entry: [Char], question: Question, limit: Limit) -> Bool {
   match limit {
     :least(least) => least == question.min_length and entry.size < least
     :most(most) => most == question.max_length and most < 255 and entry.size > most
-    :digits => question.is_digits_only
-      and any char in entry { char is not ('0'..='9' | '*' | '#' | '+') }
+    :digits => question.is_digits_only and has_non_digit(entry)
   }
 }
 

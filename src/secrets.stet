@@ -108,6 +108,8 @@ pub spec fn Secrets.occur_in(self, text: [Char]) -> Bool {
 }
 
 pub fn Secrets.mask_any_of(self, text: [Char]) -> Bool {
+  claim result == (@is_incomplete or @occur_in(text))
+
   if @is_incomplete { return true }
   for at in 0..text.size {
     if @longest_at(text, at) > 0 { return true }
