@@ -39,3 +39,13 @@ awk 'BEGIN {
 }' > script
 cp script expected
 round_trip 1
+
+# The longest entry, which breaks two limits.
+entry=$(awk 'BEGIN { for (i = 0; i < 65534; i++) printf "z" }')
+printf 'SIM:   ask "Amount" digits 1-6\nPhone: enter "%s"\n' "$entry" > script
+{
+  cat script
+  echo "# lines 5-520: the entry's length is 65534, and the most is 6"
+  echo "# lines 5-520: the entry has \"$entry\" where only digits are allowed"
+} > expected
+round_trip 255
