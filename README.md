@@ -38,6 +38,27 @@ The first example prints:
   entry that wasn't reached. To read them anyway, decode just the lines before the faulty command,
   as in `head -n 21 FILE | out/simmenu decode`. That masks only the entries in those lines.
 
+## Entries that break their limits
+Some phones let through what a question forbids. `decode` points that out in comments, with the lines
+of the response's joined command:
+
+    SIM:   ask "Amount" digits 1-6
+    Phone: enter "1,000.50"
+    # lines 5-6: the entry's length is 8, and the most is 6
+    # lines 5-6: the entry has ",." where only digits are allowed
+
+- Each comment that applies is printed, in this order: too short (`the entry's length is 9, and the
+  least is 10`), too long, not digits. A response that's refused, or that declines, gets none.
+- A length counts characters, so € and ₵ are one each, and so is a last `@` that a packed entry keeps.
+  A greatest length of 255 means that there's no upper limit.
+- `digits` allows 0 to 9, `*`, `#` and `+`. The comment gives the other characters, in order and with
+  repeats, quoted, escaped and masked as a text is.
+- **A hidden entry gets no comment,** since that would tell its length or its characters. If any of a
+  visible entry is masked, its length isn't given, and only the characters that show are listed. So
+  no entry gets a comment when a fault masks every text.
+- None of this is a fault. `encode` accepts such an entry, so that a script can try one, and `check`
+  says nothing of it.
+
 ## Scripts
 A script is written as a decoded dialogue is printed, with the real entry in place of `****`. `#`
 begins a comment. Texts may have `\"`, `\\`, `\n` and `\u{20b5}` in them. A CR in a text has to be
@@ -48,7 +69,7 @@ written as `\u{d}`.
 | `SIM: main-menu "Title"` | Sets up the phone's main menu. Lines such as `1 "Label"` follow, and with none it's removed |
 | `SIM: menu "Title"` | Asks for one of the items that follow |
 | `SIM: show "Text"` | Shows a notice |
-| `SIM: ask "Text" [hidden] [digits] MIN-MAX` | Asks for an entry of that many characters |
+| `SIM: ask "Text" [hidden] [digits] MIN-MAX` | Asks for an entry of that many characters. A MAX of 255 is no limit |
 | `SIM: command 13 "Title"` | Any other prompt, by its type in hex, such as sending an SMS |
 | `Phone: start` | The phone is switched on |
 | `Phone: open 1 ["Label"]` | Opens an item of the main menu. The label is checked if it's given |
@@ -143,6 +164,10 @@ from its fields.
 - Masking puts one `****` in place of each run of characters that belong to entries, however they
   overlap, and keeps all the others. If a fault stopped the decoding, each text is just `****`.
 - The answer to a hidden prompt is the same whatever was entered, and never carries a text.
+- **An entry that keeps to its question's limits gets no comment,** and nor does a hidden, refused or
+  declined one. Any other gets one for each limit that it breaks, straight after it. A comment on its
+  length is left out exactly when some of it is masked, and one on `digits` exactly when only
+  characters that `digits` allows still show.
 - **A selection** is the item with that number in the menu that was last shown, or in the main menu
   that the phone last accepted since it started. Each of those items can be selected.
 - **A refused command** of any kind leaves the main menu, the open prompt and the pending one as
@@ -183,6 +208,8 @@ trace's events.
 - That a valid trace is accepted. The proofs about joining cover the exchanges that aren't faults.
 - The wording and escaping of the printed lines, that the phone starts every exchange, and which
   fault is reported at which line. A fault holds only a line number and a fixed sentence.
+- The order of the comments on an entry, and the lines, lengths and characters that they give, against
+  a model. That the whole output is the same whichever PIN a visible entry holds.
 - Whole conversations against a model that shares none of the program's logic. They have refusals at
   any exchange, polls, skipped commands, restarts, chains, retries and all three codings.
 - That a damaged trace doesn't bring out a PIN that's shown both before and after its entry. The
@@ -197,7 +224,7 @@ trace's events.
 **Not guaranteed**
 - **A mask inside a number that the reader knows can give the PIN away.** If the PIN is 2000, then
   "GHS 2000" prints as "GHS ****". So test PINs should differ from the amounts and phone numbers in
-  use.
+  use. The same goes for a mask in a comment, where an entry's other characters spell a PIN.
 - Messages have no checksum. Damage that changes or removes an entry can leave a valid trace, and
   the true PIN then isn't masked where the SIM shows it. A copy of a PIN that's damaged or reworded
   isn't masked either, and nor is a PIN whose chain was refused and then sent again with other digits
