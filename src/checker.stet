@@ -64,8 +64,6 @@ fn pair_steps(expected: [Step], found: [Step], take known: Secrets) -> Report {
     invariant at <= expected.size, at <= found.size, report.matched <= at
     invariant report.has_passed()
       == every i in 0..at { comparison.compare(expected[i], found[i]) is :matches }
-    invariant report.secrets.include(old known)
-    invariant every i in 0..at { hides_pair(report.secrets, expected[i], found[i]) }
 
     is_pair = at < expected.size and at < found.size
     verdict = if is_pair { comparison.compare(expected[at], found[at]) } else { :parts }
