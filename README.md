@@ -37,6 +37,7 @@ The first example prints:
 - If a fault stops `decode`, **every text is printed as `"****"`**, since one of them may hold an
   entry that wasn't reached. To read them anyway, decode just the lines before the faulty command,
   as in `head -n 21 FILE | out/simmenu decode`. That masks only the entries in those lines.
+  A trace that just ends with a prompt still to fetch is a fault too, but its texts show.
 
 ## Entries that break their limits
 Some phones let through what a question forbids. `decode` points that out in comments, with the lines
@@ -152,64 +153,69 @@ form 80, with no padding.
 ## What's proved, and what's tested
 **Proved**
 
-The proofs about `decode` begin with the exchanges that were read from the trace's lines, and end
-with the bytes on standard output. They take a prompt or a response to be what the program reads
-from its fields.
+No input makes the program panic, though it can run out of memory.
+
+The other proofs leave out reading the input. They begin with a trace's exchanges or a script's
+steps, and take each prompt and response to be what the program reads from its fields.
+
+About `decode`:
 - **Every hidden entry is remembered** to the end of the trace, even if its response was refused or
-  came in another command. An entry is hidden if the open prompt or its response's details say so.
-  A response to a hidden prompt that can't be read is a fault, unless it was refused and a readable
-  one then begins with the same bytes. If an entry was read in two ways, both are remembered.
-- **Every printed text is masked,** with the entries of the whole trace. `decode` prints its events
-  and nothing else, and an event prints the same whatever characters the masking hides.
-- Masking puts one `****` in place of each run of characters that belong to entries, however they
-  overlap, and keeps all the others. If a fault stopped the decoding, each text is just `****`.
-- The answer to a hidden prompt is the same whatever was entered, and never carries a text.
+  came in another command. An entry is hidden if its question or its response says so. If it was
+  read in two ways, both are remembered.
+- A response to a hidden question that can't be read is a fault, unless the SIM refused it and the
+  phone then sent a readable one that begins with the same bytes.
+- **Every printed text is masked,** with the hidden entries of the whole trace. One `****` replaces
+  each run of characters that belong to those entries, however they overlap. A line prints the same
+  whatever its masks hide, and nothing but the dialogue and its comments goes to standard output.
+- If a fault stopped the decoding, each text is just `****`.
+- The `Phone:` line that answers a hidden question is the same whatever was entered.
 - **An entry that keeps to its question's limits gets no comment,** and nor does a hidden, refused or
-  declined one. Any other gets one for each limit that it breaks, straight after it. A comment on its
-  length is left out exactly when some of it is masked, and one on `digits` exactly when only
-  characters that `digits` allows still show.
+  declined one. For any other entry, each limit that it breaks is pointed out straight after it, with
+  just two exceptions. Nothing is said of its length if any of it is masked, or of `digits` if all
+  the characters that break that limit are masked.
 - **A selection** is the item with that number in the menu that was last shown, or in the main menu
   that the phone last accepted since it started. Each of those items can be selected.
-- **A refused command** of any kind leaves the main menu, the open prompt and the pending one as
-  they were. **A restart** drops all three. Polls, envelopes and unknown commands leave the first
-  two alone, and take back no pending prompt. A readable prompt is fetched exactly when one is
-  pending and none is open. A restart, a fetch or an envelope is still a fault if its data is a
-  hidden entry that can't be read.
-- Joining keeps every byte once, in order, with the first exchange's instruction and the last one's
-  status. Asking for a wrong length and **retrying** gives the same command as asking for the right
-  one. Each joined command is applied once, and an exchange that completes none adds no event.
-- A command ends exactly when it's refused, or when no part and no retry is still to come.
-- No message that `encode` makes carries or asks for more data than **`--buffer`** allows, and the
-  parts hold every byte of a command or a prompt, in order.
+- **A refused command** changes neither the main menu, the open prompt nor a prompt that's still to
+  fetch. **A restart** drops all three. Polls, envelopes and unknown commands may announce a prompt,
+  and otherwise leave all three alone.
+- A FETCH of a readable prompt is accepted exactly when one was announced and none is open. But a
+  FETCH, a restart or an envelope is a fault if its data looks like a hidden entry that can't be read.
+- **A joined command** has every byte of its exchanges once, in order, with the first one's
+  instruction and the last one's status. It ends exactly when it's refused, or when no part and no
+  retry is still to come. It takes effect once, when it ends.
+- Asking for a wrong length and **retrying** gives the same command as asking for the right one.
 - Packed text gives one code for every seven bits, and one fewer exactly when a carriage return
   fills seven spare bits. Which codes they are is only tested.
-- A field reads back as it was written.
-- No input makes the program panic. It can run out of memory, since it holds the whole input and the
-  whole dialogue: a trace of 570 MB took 1.6 GB and 7 seconds. Checking one of 350 MB against a
-  script of 115 MB took about the same.
 
-The proofs about `check` begin with the steps that were read from the script's lines, and with the
-trace's events.
-- **It exits with 0 only if every step of both files is in a pair that matches,** and neither file
-  has a fault. It exits with 3 only if some step isn't. A fault prints nothing on standard output.
-  Deciding whether one pair matches or parts is only tested, apart from the next rule.
-- Matching a text gives the same answer as trying every length for every run of four or more stars.
-- **Its report is masked** with every entry that follows a hidden question in the script, every hidden
-  entry of the trace, and each reading of an entry that's paired with a hidden one. It prints nothing
-  else, and a step prints the same whatever characters the masking hides.
+About `encode`, up to where its messages are written out:
+- No message carries or asks for more data than **`--buffer`** allows.
+- Splitting a command or a prompt into parts keeps every byte, in order.
+- A field reads back as it was written.
+
+About `check`:
+- **It passes exactly when every step of both files is in a pair that matches,** and neither file has
+  a fault. A fault prints nothing on standard output. Deciding whether one pair matches or parts is
+  only tested, apart from the next rule.
+- In matching two texts, a run of four or more stars stands for any characters, and all the rest has
+  to be the same.
+- **Its report is masked** with the hidden entries of both files, and with any entry that's paired
+  with a hidden one. A step prints the same whatever its masks hide, and nothing but the report goes
+  to standard output.
 
 **Only tested**
+- Reading the command line and the files, and ending with the right exit code.
 - Reading and writing the lines of traces and scripts, statuses, alphabets, prompts and responses.
   So finding an entry or an item's number in a message's bytes is only tested, and so is recognizing
   a malformed response by its details.
 - That a hidden entry is masked whichever coding or fill it and its echo have. That includes finding
   the second reading of one that may be filled with zeros.
+- That nothing but a hidden entry is taken for one, and so masked.
 - That a trace or a script gives the same answer and line numbers, whichever line ends it has.
 - That a valid trace is accepted. The proofs about joining cover the exchanges that aren't faults.
 - The wording and escaping of the printed lines, that the phone starts every exchange, and which
   fault is reported at which line. A fault holds only a line number and a fixed sentence.
-- The order of the comments on an entry, and the lines, lengths and characters that they give, against
-  a model. That the whole output is the same whichever PIN a visible entry holds.
+- That the comments on an entry come once each and in order, with the right lines, lengths and
+  characters. That the whole output is the same whichever PIN a visible entry holds.
 - Whole conversations against a model that shares none of the program's logic. They have refusals at
   any exchange, polls, skipped commands, restarts, chains, retries and all three codings.
 - That a damaged trace doesn't bring out a PIN that's shown both before and after its entry. The
@@ -226,10 +232,13 @@ trace's events.
   "GHS 2000" prints as "GHS ****". So test PINs should differ from the amounts and phone numbers in
   use. The same goes for a mask in a comment, where an entry's other characters spell a PIN.
 - Messages have no checksum. Damage that changes or removes an entry can leave a valid trace, and
-  the true PIN then isn't masked where the SIM shows it. A copy of a PIN that's damaged or reworded
-  isn't masked either, and nor is a PIN whose chain was refused and then sent again with other digits
-  in the part that hadn't been sent.
+  the true PIN then isn't masked where the SIM shows it. A copy of a PIN that's damaged, reworded or
+  cut short isn't masked either, and nor is a PIN whose chain was refused and then sent again with
+  other digits in the part that hadn't been sent.
+- Line numbers aren't masked, so with a very small buffer they can tell a PIN's length.
 - If the SIM forgets to hide a PIN, `check` only knows that from the script's `enter` that it's paired
   with. So it isn't masked if the dialogues part first, and nor is another attempt that was refused.
 - Masking is slow on a text that keeps repeating the first eight characters of long entries. With
   entries of 255 lengths that begin with a run of ones, each notice of 65,000 ones took a second.
+- The program holds the whole input and the whole dialogue in memory. A trace of 570 MB took 1.6 GB
+  and 7 seconds. Checking one of 350 MB against a script of 115 MB took about the same.
