@@ -47,3 +47,41 @@ These follow the written rules, or the rules leave them open, but each could hur
 
 The other gaps in README.md behave as it says: a PIN with a flipped bit or a spaced-out echo shows,
 and the worst case for masking takes about a second for each notice.
+
+## 2027-01-08, at ccb2eee
+**No bug found.** This review looked where the one above didn't.
+
+### What was tried, on the release build
+- `check` on 5,000 pairs of generated dialogues, of which 2,096 differed, against a separate model.
+  They had stars, left-out labels, comments, and questions hidden on just one side. Every report,
+  line number, mask and exit code agreed. `encode` and `check` also agreed on 4,238 damaged scripts.
+- 10,000 traces with commands in any order, of which 6,852 had a fault, against a model. They had
+  stale menus, restarts, refusals and repeated retries. Every answer and fault's line agreed.
+- Every Unicode character through `encode`, `decode` and `check`, and the GSM alphabet against Perl's.
+- Links, a loop of links, named pipes, `/dev/stdin`, odd file names, closed input and output, output
+  added to the input file, swapped arguments, and wrong values for `--buffer`.
+- Up to 500,000 polls, retries, refusals or selections, most with a 62 KB menu or entry in hand, and
+  20 million blank lines. Each took under a second.
+
+### For the owner to decide
+These follow the written rules too, and are new. The worst is first.
+1. **A PIN shows if the phone adds a character that the SIM drops.** At `ask "PIN" hidden digits 4-4`,
+   the phone sends `8D 06 04 34 38 32 31 00`, which is 4821 and a zero byte. The notice "PIN is 4821"
+   prints in full, with exit code 0, since the entry is read as "4821@". So it does after a last
+   U+0000 or a first U+FEFF in UCS-2, a spare zero byte in packed text, or "4821#" at `digits 4-6`.
+   That last entry keeps to its limits, so cutting entries down, as in case 1 above, wouldn't be
+   enough. Should "filled with zeros" in NOTES.md's rule 1 cover whole zero bytes?
+2. **A one-key question loses its text and its answer.** A prompt of type 22 (the SIM Toolkit's GET
+   INKEY) with the text "Send GHS 500? Y/N", answered "N", prints as `command 22 ""` and `Phone: ok`.
+   That reads as consent. The trace also passes `check` against the dialogue of "Send GHS 5? Y/N"
+   answered "Y". Do the wallet's menus use this type?
+3. **A capture that stops at the PIN's question shows an earlier copy of the PIN.** With the notice
+   "First PIN 4821", then a hidden question, and then the end of the file, the notice prints in full
+   and the exit code is 0. Should a trace that ends at an open hidden question mask every text?
+4. **`check` can pass when it has compared next to nothing.** If a fault stops `decode`, its output is
+   still a valid script, in which every text is `"****"`. Saved from a trace with "Amount", "50" and
+   "Sent 50", it passes one with "Other", "999" and "Failed". `encode` takes it too, if it has no
+   hidden entry. An empty script passes against an empty trace. Should `check` refuse these?
+5. **An invisible character inside an echo defeats the mask.** With the PIN 4821, a notice with U+200B
+   or U+00AD between 48 and 21 is printed unescaped, so it can look just like the PIN. It counts as a
+   reworded copy. Should such characters be escaped?
