@@ -21,11 +21,11 @@ pub type Report { differences: List<Difference>, matched: Size, has_parted: Bool
 pub fn Report.has_passed(self) -> Bool { @differences.is_empty() }
 
 // An entry that's paired with a hidden one counts as hidden too.
-fn hide_if_paired(edit known: Secrets, step: Step, other: Step) {
-  claim known.include(old known), hides_if_paired(known, step, other)
+fn hide_if_paired(edit known: Secrets, steps: [Step], others: [Step], at: Size) {
+  claim known.include(old known), hides_if_paired(known, steps, others, at)
 
-  if step.event is :answered(:entered(text, unfilled))
-      and other.event is :answered(:entered_hidden) {
+  if steps.get(at)?.event is some(:answered(:entered(text, unfilled)))
+      and others.get(at)?.event is some(:answered(:entered_hidden)) {
     session.add_readings(edit known, text, unfilled)
   }
 }
@@ -35,22 +35,22 @@ spec fn all_match(expected: [Step], found: [Step]) -> Bool {
     and every at in 0..expected.size { comparison.compare(expected[at], found[at]) is :matches }
 }
 
-spec fn hides_if_paired(known: Secrets, step: Step, other: Step) -> Bool {
-  if step.event is :answered(:entered(text, unfilled))
-      and other.event is :answered(:entered_hidden) {
-    known.remember(text) and known.remember(unfilled else "")
+spec fn hides_if_paired(known: Secrets, steps: [Step], others: [Step], at: Int) -> Bool {
+  if steps.get(at)?.event is some(:answered(:entered(text, unfilled)))
+      and others.get(at)?.event is some(:answered(:entered_hidden)) {
+    known.remember(text)
+      and known.remember(unfilled else "")
+      and if steps.get(at - 1)?.event is some(:shown(asked)) {
+        session.has_digits_of(known, text, asked)
+      }
   }
 }
 
-spec fn hides_pair(known: Secrets, expected: Step, found: Step) -> Bool {
-  hides_if_paired(known, expected, found) and hides_if_paired(known, found, expected)
-}
-
-// Whether each reading of an entry is a secret, wherever that entry is paired with a hidden one.
+// Whether each form of an entry is a secret, wherever that entry is paired with a hidden one.
 spec fn hides_paired_entries(known: Secrets, expected: [Step], found: [Step]) -> Bool {
   every at in 0..min(expected.size, found.size) {
     if every i in 0..at { comparison.compare(expected[i], found[i]) is not :parts } {
-      hides_pair(known, expected[at], found[at])
+      hides_if_paired(known, expected, found, at) and hides_if_paired(known, found, expected, at)
     }
   }
 }
@@ -69,8 +69,8 @@ fn pair_steps(expected: [Step], found: [Step], take known: Secrets) -> Report {
     verdict = if is_pair { comparison.compare(expected[at], found[at]) } else { :parts }
     if verdict is :matches {
       report.matched += 1
-      hide_if_paired(edit report.secrets, expected[at], found[at])
-      hide_if_paired(edit report.secrets, found[at], expected[at])
+      hide_if_paired(edit report.secrets, expected, found, at)
+      hide_if_paired(edit report.secrets, found, expected, at)
     } else {
       report.differences.push(Difference { expected: expected.get(at), found: found.get(at) })
     }

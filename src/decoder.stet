@@ -223,6 +223,13 @@ fn Decoder.apply(edit self, command: Command, lines: Lines) {
     if command.instruction == 0x14 and (old @session).is_prompt_hidden() { has_unreadable_entry }
   }
 
+  claim if response.read(command.sent) returns (details, given)
+      and (old @session).hides_entry(details)
+      and given.text is some(entry)
+      and old @session.open is some(open) {
+    session.has_digits_of(@session.secrets, entry, open.prompt)
+  }
+
   claim if has_unreadable_entry and not may_be_resent { fails }
   claim if has_unreadable_entry and may_be_resent and old @fragment is none {
     @fragment is some(kept) and kept.sent == command.sent

@@ -44,11 +44,6 @@ table Carrier | instruction: u8 | status: u16 {
   unknown     | 0x15            | 0x9000
 }
 
-fn Wire.fetch(edit self, fields: [u8]) {
-  @send(0x10, [0xff], 0x9100, Framing {})
-  @receive(0x12, field(0xd0, fields), 0x9000, Framing {})
-}
-
 // The line that's printed for a prompt with these fields, after a hidden entry.
 fn echoed(entry: [u8], carrier: Carrier, fields: [u8]) -> Text {
   var out = Wire()

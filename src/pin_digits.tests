@@ -1,6 +1,8 @@
 // A PIN that the SIM repeats without its other characters, or cut to its question's length.
 import server/scenarios { CommandResult }
+import ./helpers { checked, decoded, encoded, hex }
 import ./main { expect_check, expect_output }
+import ./wire { Framing, Wire }
 
 test "a PIN's digits are masked, whole and cut, if there are four" with scenarios {
   trace = """
@@ -97,4 +99,104 @@ test "check masks the digits of both files' PINs" with scenarios {
 
     """
   expect_check("want.script", script, trace, CommandResult { exit_code: 3, stdout })
+}
+
+// What a phone may send after a digit.
+table Extra | text: Str {
+  nothing   | ""
+  hash      | "#"
+  zero_byte | "@"
+  space     | " "
+  arabic    | "٣"
+}
+
+type Digit = Int where 0 <= it <= 9
+type Pin { keys: [(Digit, Extra); 8], wants_digits: Bool }
+
+// An entry and its question. The echo has the entry, and each way to cut its digits.
+data Attempt { entry: Text, wants_digits: Bool, most: u8, echo: Text, masked_echo: Text }
+
+fn slowly_masked(text: Str, forms: [Text]) -> Text {
+  chars = text.char_list()
+  var is_covered = List.filled(chars.size, false), out = ""
+  for at, char in chars {
+    for form in forms.map(form => form.char_list()) {
+      if chars[at..].first_items(form.size) != form { continue }
+      for i in at..at + form.size { is_covered[i] = true }
+    }
+
+    if not is_covered[at] {
+      out.push_char(char)
+    } else if at == 0 or not is_covered[at - 1] {
+      out.add("****")
+    }
+  }
+
+  out
+}
+
+fn Pin.attempt(self, count: Size, most: u8) -> Attempt {
+  entry = @keys[..count].map(((digit, extra)) => "{digit}{extra.text}").join("")
+  cuts = List.filled_by(count + 1, size => @keys[..size].map(key => "{key.0}").join(""))
+  var forms: List<Text> = [entry]
+  if @wants_digits and count >= 4 { forms.push(cuts[count]) }
+  if @wants_digits and 4 <= most < count { forms.push(cuts[most]) }
+  echo = "{entry}{cuts.join("x")}"
+  Attempt {
+    entry,
+    wants_digits: @wants_digits,
+    most,
+    echo,
+    masked_echo: slowly_masked(echo, forms),
+  }
+}
+
+fn Pin.attempts(self) -> List<Attempt> {
+  [3, 4, 5, 8].flat_map(count => [0, 3, 4, 5, 255].map(most => @attempt(count, u8(most))))
+}
+
+// The ways in which an entry can reach the SIM. The first two columns are the bits of the qualifier
+// that are damaged. A late response comes when the next question is already open.
+table Route    | in_prompt: u8 | in_response: u8 | instruction: u8 | outcome: u8 | status: u16 {
+  accepted     | 0x00          | 0x00            | 0x14            | 0x00        | 0x9000
+  gone_back    | 0x00          | 0x00            | 0x14            | 0x11        | 0x9000
+  refused      | 0x00          | 0x00            | 0x14            | 0x00        | 0x9300
+  late         | 0x00          | 0x00            | 0x14            | 0x00        | 0x9300
+  unknown      | 0x00          | 0x00            | 0x15            | 0x00        | 0x9000
+  bad_prompt   | 0x05          | 0x00            | 0x14            | 0x00        | 0x9300
+  bad_response | 0x00          | 0x05            | 0x14            | 0x00        | 0x9300
+}
+
+fn Attempt.captured(self, route: Route) -> Text {
+  qualifier: u8 = if @wants_digits { 0x04 } else { 0x05 }
+  var out = Wire()
+  out.fetch(concat([hex("81030123"), [qualifier ^ route.in_prompt], hex("8D00 910200"), [@most]]))
+  if route is :late { out.fetch(hex("8103022301 8D00 91020006")) }
+  sent = concat([hex("81030123"), [qualifier ^ route.in_response], hex("8301"), [route.outcome]])
+  out.send(route.instruction, sent + wire.text_field(@entry, :gsm), route.status, Framing {})
+  out.fetch(hex("8103032180") + wire.text_field(@echo, :gsm))
+  out.lines().join("\n")
+}
+
+test "decode masks just a PIN and its two forms, however it reaches the SIM" (pin: Pin) {
+  for route in Route.all {
+    // After damage, one of the prompt and the response still says that it's hidden and digits.
+    wants_digits = pin.wants_digits or route is :bad_prompt | :bad_response
+    for attempt in Pin { ..pin, wants_digits }.attempts() {
+      expect decoded(attempt.captured(route)).lines().last()
+        == "SIM:   show \"{attempt.masked_echo}\""
+    }
+  }
+}
+
+test "check masks just a PIN and its two forms, by its own question in either file" (pin: Pin) {
+  other = "SIM: ask \"\" hidden {each("0-9", "digits 0-6")}\nPhone: enter \"\"\nSIM: show \"\""
+  hidden = each("", "hidden")
+  for attempt in pin.attempts() {
+    own =
+      "SIM: ask \"\" {hidden} {if attempt.wants_digits { "digits" } else { "" }} 0-{attempt.most}\n"
+        + "Phone: enter \"{attempt.entry}\"\nSIM: show \"{attempt.echo}\""
+    expect checked(own, encoded(other)).contains("- SIM:   show \"{attempt.masked_echo}\"")
+    expect checked(other, encoded(own)).contains("+ SIM:   show \"{attempt.masked_echo}\"")
+  }
 }

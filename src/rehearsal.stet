@@ -40,6 +40,8 @@ fn play(edit phone: Session, step: script.Step) -> Event {
   claim if succeeds and step is :show(shown) { phone.open?.prompt == shown }
   claim if (old phone).is_prompt_hidden() and step is :answer(:enter(entry)) {
     phone.secrets.remember(entry)
+      and (old phone).open is some(open)
+      and session.has_digits_of(phone.secrets, entry, open.prompt)
   }
 
   match step {
@@ -75,13 +77,14 @@ spec fn stands_for(step: Step, line: script.Line) -> Bool {
   }
 }
 
-// Whether each entry that follows a hidden question is a secret.
+// Whether each entry that follows a hidden question is a secret, and so are its digits.
 spec fn has_every_entry(known: Secrets, lines: [script.Line]) -> Bool {
   every at in 1..lines.size {
-    if lines[at - 1].step is :show(:question(question))
+    if lines[at - 1].step is :show(shown)
+        and shown is :question(question)
         and question.is_hidden
         and lines[at].step is :answer(:enter(entry)) {
-      known.remember(entry)
+      known.remember(entry) and session.has_digits_of(known, entry, shown)
     }
   }
 }

@@ -82,6 +82,17 @@ pub spec fn is_remembered(response: Response, known: Secrets) -> Bool {
   known.remember(response.text else "") and known.remember(response.unfilled_text else "")
 }
 
+// If the prompt is a `digits` question, whether the entry's digits are a secret, both whole and cut
+// to its greatest length, wherever that leaves at least four.
+pub spec fn has_digits_of(known: Secrets, entry: Str, shown: Prompt) -> Bool {
+  if shown is :question(question) and question.is_digits_only {
+    digits = entry.char_list().filter(char => char is '0'..='9')
+    most = question.max_length
+    (digits.size < 4 or known.has(digits))
+      and if 4 <= most < 255 and most < digits.size { known.has(digits[..most]) }
+  }
+}
+
 fn add_entry(edit known: Secrets, entry: Str) {
   known.add(entry)
   echo = alphabet.shortest_echo(entry)

@@ -97,6 +97,12 @@ pub fn Wire.receive(edit self, instruction: u8, data: [u8], status: u16, framing
   }
 }
 
+// The phone restarts, and fetches a prompt with these fields.
+pub fn Wire.fetch(edit self, fields: [u8]) {
+  @send(0x10, [0xff], 0x9100, Framing {})
+  @receive(0x12, field(0xd0, fields), 0x9000, Framing {})
+}
+
 // The SIM is busy at this exchange, counting from 0, so the later ones never happen.
 pub fn Wire.interrupt(edit self, exchange: Size) {
   @messages.truncate(2 * exchange + 1)
