@@ -1,15 +1,13 @@
 # Notes
 
 ## Open questions
-1. Should `decode` say anything when a PIN breaks its question's limits? The ticket makes no
-   exception for one, but its comments would give a PIN's characters and length, against rule 1. So a
-   hidden entry gets no comment, and a visible one gets none about what's masked in it. README.md has
-   the details.
+None.
 
 ## Rules that must always hold
 1. What I enter at a hidden prompt never shows in decoded output or in an error message, even if
    the SIM repeats it or the trace is damaged. That holds whichever coding carries it or its echo,
-   and whether it's filled with zeros or a carriage return.
+   and whether it's filled with zeros or a carriage return. At a `digits` question, nor do its
+   digits alone, whole or cut to the greatest length, wherever that leaves at least four.
 2. My selection is shown as the item that I picked, from the menu that I was looking at.
 3. A retry with a corrected length is the same command: it adds nothing and loses nothing.
 4. The phone starts every exchange. A trace that breaks the protocol is reported with its line,
@@ -26,6 +24,9 @@
 ## Other rules
 - An entry is hidden if either the open prompt or its response's details say so, whichever command
   carries that response.
+- If a hidden entry's response doesn't have the open prompt's details, its digits are masked if either
+  says `digits`. By its details, they're cut to the greatest length of the latest question with that
+  number, and aren't cut if there was none.
 - A hidden entry that can't be read is a fault. That covers any malformed TERMINAL RESPONSE at a
   hidden prompt, and any other malformed response that has a question's details before its damage.
 - If the SIM refuses a response to a hidden prompt partway, that's no fault so long as the phone

@@ -39,6 +39,15 @@ The first example prints:
   as in `head -n 21 FILE | out/simmenu decode`. That masks only the entries in those lines.
   A trace that just ends with a prompt still to fetch is a fault too, but its texts show.
 
+## What's masked
+A hidden entry is masked wherever a text repeats it. At a `digits` question, so are two more forms:
+its digits 0 to 9 alone, in order, and those digits cut to the question's greatest length, where 255
+is no limit. So "60 517" at `hidden digits 4-4` also masks 60517 and 6051.
+
+- Either form is left out if it has fewer than four digits.
+- That covers refused entries, and every entry that `check` counts as hidden, each by its own question.
+- **Any other altered copy still shows,** such as "60-51" or "605".
+
 ## Entries that break their limits
 Some phones let through what a question forbids. `decode` points that out in comments, with the lines
 of the response's joined command:

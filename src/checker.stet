@@ -27,6 +27,9 @@ fn hide_if_paired(edit known: Secrets, steps: [Step], others: [Step], at: Size) 
   if steps.get(at)?.event is some(:answered(:entered(text, unfilled)))
       and others.get(at)?.event is some(:answered(:entered_hidden)) {
     session.add_readings(edit known, text, unfilled)
+    if steps.get(at - 1)?.event is some(:shown(asked)) {
+      session.add_digits(edit known, text, asked)
+    }
   }
 }
 

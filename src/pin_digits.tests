@@ -200,3 +200,18 @@ test "check masks just a PIN and its two forms, by its own question in either fi
     expect checked(other, encoded(own)).contains("+ SIM:   show \"{attempt.masked_echo}\"")
   }
 }
+
+test "a PIN's digits are masked, and not cut, if the capture lacks its question" {
+  var out = Wire()
+  out.send(0x14, hex("8103012304 830100") + wire.text_field("48217#", :gsm), 0x9300, Framing {})
+  out.fetch(hex("8103022180") + wire.text_field("48217 4821", :gsm))
+  expect decoded(out.lines().join("\n")).lines().last() == `SIM:   show "**** 4821"`
+}
+
+test "a greatest length of 255 cuts nothing" {
+  (most, is_cut) = each((254, true), (255, false))
+  echo = "7".repeat(most)
+  script = "SIM: ask \"\" hidden digits 0-{most}\nPhone: enter \"{echo}4\"\nSIM: show \"{echo}\""
+  expect decoded(encoded(script)).lines().last()
+    == "SIM:   show \"{if is_cut { "****" } else { echo }}\""
+}

@@ -62,6 +62,10 @@ pub fn Details.is_hidden(self) -> Bool {
   @kind == Kind.question.code and (@qualifier & hidden_bit) != 0
 }
 
+pub fn Details.is_digits_only(self) -> Bool {
+  @kind == Kind.question.code and (@qualifier & any_characters_bit) == 0
+}
+
 pub fn read_details(found: Fields) -> Details {
   some([number, kind, qualifier]) = found.one(:details) else fail Problem.bad_details
   Details { number, kind, qualifier }

@@ -54,7 +54,7 @@ pub fn Secrets.add_all(edit self, other: Secrets) {
   if other.is_incomplete { @mark_incomplete() }
 }
 
-fn Secrets.add_chars(edit self, take chars: List<Char>) {
+pub fn Secrets.add_chars(edit self, take chars: List<Char>) {
   if chars.is_empty() { return }
   if chars.size < head_size {
     @short_sizes.push_unique(chars.size)

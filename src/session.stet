@@ -1,5 +1,6 @@
 // What the phone knows as a dialogue goes on: its main menu, and the prompt that's on its screen.
 import ./alphabet
+import ./limits
 import ./problem { Problem }
 import ./prompt { Details, Fetched, Item, Items, Prompt }
 import ./response { Reason, Response }
@@ -17,6 +18,7 @@ pub type Session {
   pub readonly main_menu: Items = [],
   pub readonly open: Fetched? = none,
   pub readonly secrets: Secrets = Secrets(),
+  max_lengths: Map<u8, u8> = Map(),  // That of the latest question with each number.
 }
 
 pub fn Session.new() -> Session { Session {} }
@@ -63,6 +65,10 @@ pub fn Session.show(edit self, take fetched: Fetched) {
   claim @main_menu == old @main_menu, identical(@secrets, old @secrets)
 
   if @open is not none { fail Problem.prompt_unanswered }
+  if fetched.prompt is :question(question) {
+    @max_lengths[fetched.details.number] = question.max_length
+  }
+
   @open = fetched
 }
 
@@ -82,14 +88,16 @@ pub spec fn is_remembered(response: Response, known: Secrets) -> Bool {
   known.remember(response.text else "") and known.remember(response.unfilled_text else "")
 }
 
-// If the prompt is a `digits` question, whether the entry's digits are a secret, both whole and cut
-// to its greatest length, wherever that leaves at least four.
+// Whether the entry's digits are a secret, both whole and cut, wherever that leaves at least four.
+spec fn has_digit_forms(known: Secrets, entry: Str, most: u8) -> Bool {
+  digits = entry.char_list().filter(char => char is '0'..='9')
+  (digits.size < 4 or known.has(digits))
+    and if 4 <= most < 255 and most < digits.size { known.has(digits[..most]) }
+}
+
 pub spec fn has_digits_of(known: Secrets, entry: Str, shown: Prompt) -> Bool {
   if shown is :question(question) and question.is_digits_only {
-    digits = entry.char_list().filter(char => char is '0'..='9')
-    most = question.max_length
-    (digits.size < 4 or known.has(digits))
-      and if 4 <= most < 255 and most < digits.size { known.has(digits[..most]) }
+    has_digit_forms(known, entry, question.max_length)
   }
 }
 
@@ -102,6 +110,19 @@ fn add_entry(edit known: Secrets, entry: Str) {
 pub fn add_readings(edit known: Secrets, text: Str?, unfilled: Str?) {
   if text is some(entry) { add_entry(edit known, entry) }
   if unfilled is some(entry) { add_entry(edit known, entry) }
+}
+
+fn add_digit_forms(edit known: Secrets, entry: Str, max_length: u8) {
+  claim has_digit_forms(known, entry, max_length)
+  claim known.include(old known), known.is_incomplete == old known.is_incomplete
+
+  for form in limits.digit_forms(entry, max_length) { known.add_chars(form) }
+}
+
+pub fn add_digits(edit known: Secrets, entry: Str, shown: Prompt) {
+  if shown is :question(question) and question.is_digits_only {
+    add_digit_forms(edit known, entry, question.max_length)
+  }
 }
 
 // Remembers a hidden entry, so that it's masked elsewhere, and leaves the prompt open. Either the
@@ -117,6 +138,13 @@ pub fn Session.note_entry(edit self, details: Details, response: Response) {
 
   if not (@is_prompt_hidden() or details.is_hidden()) { return }
   add_readings(edit @secrets, response.text, response.unfilled_text)
+  entry = response.text else return
+  if @open is some(open) { add_digits(edit @secrets, entry, open.prompt) }
+
+  // A response that's late or damaged also goes by the question that its details name.
+  if @open?.details != details and details.is_digits_only() {
+    add_digit_forms(edit @secrets, entry, @max_lengths.get(details.number) else limits.unlimited)
+  }
 }
 
 // Answers the open prompt, which closes it.
