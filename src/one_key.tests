@@ -1,0 +1,73 @@
+// One-key questions, which are printed as `command 22`.
+import server/scenarios { CommandResult }
+import ./main { expect_check, expect_output }
+
+test "a one-key question has its text or its title, and its answer" with scenarios {
+  trace = """
+    > 80 F2 00 00 00
+    < 91 1F
+    > 80 12 00 00 1F
+    < D0 1D 81 03 01 22 01 82 02 81 82 8D 12 04 53 65 6E 64 20 47 48 53 20 35 30 30 3F 20 59 2F 4E 90 00
+    > 80 14 00 00 10 81 03 01 22 01 82 02 82 81 83 01 00 8D 02 04 4E
+    < 91 17
+    > 80 12 00 00 17
+    < D0 15 81 03 02 22 04 82 02 81 82 8D 0A 04 53 61 76 65 20 41 6D 61 3F 90 00
+    > 80 14 00 00 10 81 03 02 22 04 82 02 82 81 83 01 00 8D 02 04 00
+    < 91 1E
+    > 80 12 00 00 1E
+    < D0 1C 81 03 03 22 04 82 02 81 82 8D 11 04 53 65 6E 64 20 6E 6F 20 72 65 63 65 69 70 74 3F 90 00
+    > 80 14 00 00 10 81 03 03 22 04 82 02 82 81 83 01 00 8D 02 04 01
+    < 91 15
+    > 80 12 00 00 15
+    < D0 13 81 03 04 22 00 82 02 81 82 8D 08 04 41 6E 79 20 6B 65 79 90 00
+    > 80 14 00 00 10 81 03 04 22 00 82 02 82 81 83 01 00 8D 02 04 00
+    < 91 12
+    > 80 12 00 00 12
+    < D0 10 81 03 05 22 00 82 02 81 82 85 05 47 6F 20 6F 6E 90 00
+    > 80 14 00 00 0C 81 03 05 22 00 82 02 82 81 83 01 00
+    < 90 00
+
+    """
+  stdout = """
+    SIM:   command 22 "Send GHS 500? Y/N"
+    Phone: enter "N"
+    SIM:   command 22 "Save Ama?"
+    Phone: enter "no"
+    SIM:   command 22 "Send no receipt?"
+    Phone: enter "yes"
+    SIM:   command 22 "Any key"
+    Phone: enter "@"
+    SIM:   command 22 "Go on"
+    Phone: ok
+
+    """
+  expect_output("decode", trace, stdout)
+}
+
+test "check tells one-key questions apart, and their answers" with scenarios {
+  script = """
+    SIM: command 22 "Send GHS 5? Y/N"
+    Phone: enter "Y"
+
+    """
+  trace = """
+    > 80 F2 00 00 00
+    < 91 1F
+    > 80 12 00 00 1F
+    < D0 1D 81 03 01 22 01 82 02 81 82 8D 12 04 53 65 6E 64 20 47 48 53 20 35 30 30 3F 20 59 2F 4E 90 00
+    > 80 14 00 00 10 81 03 01 22 01 82 02 82 81 83 01 00 8D 02 04 4E
+    < 90 00
+
+    """
+  stdout = """
+    script line 1, trace line 3
+    - SIM:   command 22 "Send GHS 5? Y/N"
+    + SIM:   command 22 "Send GHS 500? Y/N"
+    script line 2, trace line 5
+    - Phone: enter "Y"
+    + Phone: enter "N"
+    matched 0, differed 2
+
+    """
+  expect_check("want.script", script, trace, CommandResult { exit_code: 3, stdout })
+}
