@@ -1,6 +1,11 @@
 // One-key questions, which are printed as `command 22`.
 import server/scenarios { CommandResult }
+import ./dialogue { Event }
+import ./helpers { checked, decoded, encoded, hex }
 import ./main { expect_check, expect_output }
+import ./secrets { Secrets }
+import ./splitter { Buffer }
+import ./wire { Coding, Framing, Wire, field }
 
 test "a one-key question has its text or its title, and its answer" with scenarios {
   trace = """
@@ -70,4 +75,77 @@ test "check tells one-key questions apart, and their answers" with scenarios {
 
     """
   expect_check("want.script", script, trace, CommandResult { exit_code: 3, stdout })
+}
+
+table Wording | text: Str {
+  empty       | ""
+  plain       | "Send GHS 5?"
+  cedi        | "Send GH₵500?"
+}
+
+// A response's text field, and what's printed for it, without and with the yes/no bit.
+table Reply | field: Str    | usual: Str   | yes_or_no: Str {
+  absent    | ""            | "ok"         | "ok"
+  empty     | "8D00"        | `enter ""`   | `enter ""`
+  zero      | "8D02 0400"   | `enter "@"`  | `enter "no"`
+  one       | "0D02 0401"   | `enter "£"`  | `enter "yes"`
+  two       | "8D02 0402"   | `enter "$"`  | `enter "$"`
+  letter    | "8D02 044E"   | `enter "N"`  | `enter "N"`
+  longer    | "8D03 040100" | `enter "£@"` | `enter "£@"`
+  packed    | "8D02 0001"   | `enter "£"`  | `enter "£"`
+  class_one | "8D02 F501"   | `enter "£"`  | `enter "£"`
+  ucs2      | "8D03 08025B" | `enter "ɛ"`  | `enter "ɛ"`
+}
+
+type Round {
+  qualifier: u8,
+  text: Wording?,
+  title: Wording?,
+  coding: Coding,
+  reply: Reply,
+  goes_back: Bool,
+}
+
+fn Round.captured(self) -> Text {
+  details = hex("81030122") + [@qualifier]
+  var out = Wire(), asked = copy details
+  if @title is some(title) { asked += field(0x85, wire.label(title.text, @coding)) }
+  if @text is some(text) { asked += wire.text_field(text.text, @coding) }
+  out.fetch(asked)
+  outcome = if @goes_back { "830111" } else { "830100" }
+  out.send(0x14, details + hex(outcome) + hex(@reply.field), 0x9000, Framing {})
+  out.lines().join("\n")
+}
+
+fn Round.printed(self) -> Text {
+  answer = if @qualifier / 4 % 2 == 1 { @reply.yes_or_no } else { @reply.usual }
+  "Phone: start\nSIM:   command 22 \"{(@text else @title)?.text else ""}\"\n"
+    + "Phone: {if @goes_back { "back" } else { answer }}\n"
+}
+
+test "any one-key question prints what was asked and answered" (drawn: Round) {
+  for reply in Reply.all {
+    round = Round { ..drawn, reply }
+    expect decoded(round.captured()) == round.printed()
+  }
+}
+
+test "check passes a one-key question exactly when it and its answer are the same" (round: Round) {
+  others = Reply.all.map(reply => Round { ..round, reply })
+    + Wording.all.map(text => Round { ..round, text })
+  for other in others {
+    expect (checked(decoded(round.captured()), other.captured()) == "matched 3, differed 0\n")
+      == (round.printed() == other.printed())
+  }
+}
+
+test "any scripted one-key question and entry decode to themselves, and pass" (
+  text: Text,
+  entry: Text?,
+  buffer: Buffer,
+) {
+  answer: Event = :answered(if entry is some(key) { :entered(key, none) } else { :ok })
+  script = "{Event.shown(:other(0x22, text)).text(Secrets())}\n{answer.text(Secrets())}\n"
+  expect decoded(encoded(script, buffer)) == script
+  expect checked(script, encoded(script, buffer)) == "matched 2, differed 0\n"
 }
