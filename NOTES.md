@@ -51,6 +51,9 @@ None.
 - A trace may end with a prompt unanswered, but not in the middle of a command or with a prompt
   still to fetch. That last fault leaves the texts showing, since every command has been read.
 - Restarting the phone drops its main menu and any prompt, whether it's open or still to fetch.
+- At a one-key question, an empty field 0D is still a text, so it takes the title's place, or prints as
+  `enter ""`. One that's repeated or can't be read is a fault, as it is for `ask`.
+- `encode` never sets a one-key question's yes/no bit, so `enter "yes"` sends those three letters.
 - Two items of one menu can't have the same number.
 - An entry that breaks its question's length or `digits` is no fault, so that a script can try one.
   Only `decode` points it out, and no comment or message tells a PIN's length.

@@ -80,12 +80,13 @@ written as `\u{d}`.
 | `SIM: menu "Title"` | Asks for one of the items that follow |
 | `SIM: show "Text"` | Shows a notice |
 | `SIM: ask "Text" [hidden] [digits] MIN-MAX` | Asks for an entry of that many characters. A MAX of 255 is no limit |
+| `SIM: command 22 "Text"` | Asks for one key |
 | `SIM: command 13 "Title"` | Any other prompt, by its type in hex, such as sending an SMS |
 | `Phone: start` | The phone is switched on |
 | `Phone: open 1 ["Label"]` | Opens an item of the main menu. The label is checked if it's given |
 | `Phone: select 1 ["Label"]` | Answers a `menu` in the same way |
-| `Phone: enter "Text"` | Answers an `ask` |
-| `Phone: ok` | Answers any other prompt |
+| `Phone: enter "Text"` | Answers an `ask` or a `command 22` |
+| `Phone: ok` | Answers any prompt but a `menu` or an `ask` |
 | `Phone: back`, `cancel`, `timeout`, `help` or `unable` | Declines a prompt |
 
 ## Checking a trace
@@ -144,6 +145,13 @@ plain list. The top bit of these tags is ignored, and other fields are skipped.
 | 10 | The selected item's number |
 | 11 | The least and greatest length of an entry |
 | 15 | Makes a selection from the main menu a request for help, which is skipped |
+
+Any other type is printed as a `command`:
+- Type 22 is a one-key question. Its text is field 0D, or without that field, its title. A successful
+  response prints as `enter` if it has a text, and else as `ok`, and gets no comment on limits.
+  `encode` writes both the question and the entry as ordinary texts, in field 0D.
+- With bit 0x04 of the qualifier, that question is yes/no, and isn't hidden. The response's text
+  `04 00` then prints as `enter "no"`, and `04 01` as `enter "yes"`. Any other is read as usual.
 
 A title or a label may be padded with FF. Its first byte gives its form:
 

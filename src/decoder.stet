@@ -64,7 +64,7 @@ fn Decoder.accept(edit self, instruction: Instruction?, command: Command, lines:
       @events.push(:shown(fetched.prompt))
     }
     some(:terminal_response) => {
-      (details, given) = response.read(command.sent)
+      (details, given) = response.read(command.sent, @session.is_prompt_hidden())
       comments = breaches(@session.open, given, lines)
       answer = @session.answer(details, given)
       @events.push(:answered(answer))
@@ -93,7 +93,7 @@ fn seems_hidden(command: Command, is_prompt_hidden: Bool) -> Bool {
 // A command that answers no prompt may still hold an entry that the SIM has seen and might repeat:
 // it may be a response that was refused, or one whose instruction is damaged.
 fn Decoder.look_for_entry(edit self, command: Command, line: Int) {
-  (details, given) = response.read(command.sent) catch _ {
+  (details, given) = response.read(command.sent, @session.is_prompt_hidden()) catch _ {
     is_response = command.instruction == Instruction.terminal_response.code
     if is_response and command.ending is :refused(_) and @session.is_prompt_hidden() {
       if @fragment is none { @fragment = Fragment { line, sent: command.sent } }
@@ -125,7 +125,7 @@ fn Decoder.check_resend(edit self, command: Command) {
 spec fn sends_breach(command: Command, open: Fetched?, limit: Limit, entry: Text) -> Bool {
   command.instruction == 0x14
     and command.ending is not :refused(_)
-    and response.read(command.sent) returns (_, given)
+    and response.read(command.sent, is_prompt_hidden: false) returns (_, given)
     and given.declined is none
     and given.text == entry
     and open?.prompt is some(:question(question))
@@ -139,12 +139,12 @@ fn Decoder.apply(edit self, command: Command, lines: Lines) {
     or command.ending is :refused(_)
     or command.instruction is not (0x10 | 0x14)
 
+  spec was_hidden = (old @session).is_prompt_hidden()
   spec is_refused = command.ending is :refused(_)
   spec announced = if command.ending is :prompt_pending { some(lines.last) } else { none }
-  spec has_unreadable_entry = not (response.read(command.sent) returns _)
-    and seems_hidden(command, (old @session).is_prompt_hidden())
-  spec may_be_resent =
-    is_refused and command.instruction == 0x14 and (old @session).is_prompt_hidden()
+  spec has_unreadable_entry =
+    not (response.read(command.sent, was_hidden) returns _) and seems_hidden(command, was_hidden)
+  spec may_be_resent = is_refused and command.instruction == 0x14 and was_hidden
 
   // A refused command, whatever it is, has no effect, and only comments are printed for it.
   claim if is_refused {
@@ -176,7 +176,7 @@ fn Decoder.apply(edit self, command: Command, lines: Lines) {
   // A response to a menu selects the item with its number, and each of the items can be selected.
   claim if not is_refused
       and command.instruction == 0x14
-      and response.read(command.sent) returns (details, given)
+      and response.read(command.sent, was_hidden) returns (details, given)
       and given.declined is none
       and old @session.open is some(open)
       and open.prompt is :menu(menu) {
@@ -217,13 +217,13 @@ fn Decoder.apply(edit self, command: Command, lines: Lines) {
 
   // A hidden entry is remembered, whatever its command is and however that ends. One that can't be
   // read stops the decoding, or else leaves a fragment that has to be sent again.
-  claim if response.read(command.sent) returns (details, given) {
+  claim if response.read(command.sent, was_hidden) returns (details, given) {
     if (old @session).hides_entry(details) { is_remembered(given, @session.secrets) }
   } else {
-    if command.instruction == 0x14 and (old @session).is_prompt_hidden() { has_unreadable_entry }
+    if command.instruction == 0x14 and was_hidden { has_unreadable_entry }
   }
 
-  claim if response.read(command.sent) returns (details, given)
+  claim if response.read(command.sent, was_hidden) returns (details, given)
       and (old @session).hides_entry(details)
       and given.text is some(entry)
       and old @session.open is some(open) {
@@ -275,6 +275,8 @@ spec fn holds(fragment: Fragment?, sent: [u8]) -> Bool {
 }
 
 fn Decoder.add(edit self, pair: Exchange, at: Lines) {
+  spec was_hidden = (old @session).is_prompt_hidden()
+
   // Each exchange is joined, and no fault is passed over.
   claim Joiner.add.calls.size == 1, Joiner.add(pair: pair) called
   claim if succeeds { Joiner.add never failed and Decoder.apply never failed }
@@ -299,8 +301,8 @@ fn Decoder.add(edit self, pair: Exchange, at: Lines) {
   claim if succeeds {
     every Joiner.add(_, _) returned joined {
       if joined is some(command)
-          and not (response.read(command.sent) returns _)
-          and seems_hidden(command, (old @session).is_prompt_hidden()) {
+          and not (response.read(command.sent, was_hidden) returns _)
+          and seems_hidden(command, was_hidden) {
         holds(@fragment, command.sent)
       }
     }
@@ -310,7 +312,7 @@ fn Decoder.add(edit self, pair: Exchange, at: Lines) {
     any Joiner.add(_, _) returned joined {
       joined is some(command)
         and earlier.sent.is_prefix_of(command.sent)
-        and response.read(command.sent) returns (_, given)
+        and response.read(command.sent, was_hidden) returns (_, given)
         and is_remembered(given, @session.secrets)
     }
   }
@@ -322,6 +324,7 @@ fn Decoder.add(edit self, pair: Exchange, at: Lines) {
   if @joiner.is_between_commands() { @first_line = at.first }
   joined = @joiner.add(pair) catch problem { fail Fault { line: at.first, problem } }
   command = joined else return
+  proof response.hidden_entries_read_alike(command.sent, was_hidden)
   @check_resend(command)
   @apply(command, Lines { first: @first_line, last: at.last }) catch problem {
     fail Fault { line: @first_line, problem }

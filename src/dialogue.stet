@@ -178,7 +178,8 @@ pub spec fn is_coherent(events: [Event]) -> Bool {
     :shown(_) => screen is none
     :opened(item) => screen is none and main_menu_after(earlier).has(item)
     :answered(:selected(item)) => screen is some(:menu(menu)) and menu.items.has(item)
-    :answered(:entered(_, _)) => screen is some(:question(question)) and not question.is_hidden
+    :answered(:entered(_, _)) => screen is some(:other(0x22, _))
+      or (screen is some(:question(question)) and not question.is_hidden)
     :answered(:entered_hidden) => screen is some(:question(question)) and question.is_hidden
     :answered(:ok) => screen is some(:main_menu(_) | :notice(_) | :other(_, _))
     :answered(:declined(_)) => screen is not none

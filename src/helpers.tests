@@ -34,8 +34,8 @@ pub fn checked(script: [u8], trace: [u8]) -> Text {
 fn labels_of(shown: Prompt) -> List<Text> {
   match shown {
     :main_menu(menu) | :menu(menu) => menu.items.map(item => item.label) + [menu.title]
+    :notice(_) | :question(_) | :other(0x22, _) => []
     :other(_, title) => [title]
-    :notice(_) | :question(_) => []
   }
 }
 

@@ -3,6 +3,7 @@ import server/scenarios { CommandResult }
 import ./dialogue { Event }
 import ./helpers { checked, decoded, encoded, hex }
 import ./main { expect_check, expect_output }
+import ./problem { Fault }
 import ./secrets { Secrets }
 import ./splitter { Buffer }
 import ./wire { Coding, Framing, Wire, field }
@@ -148,4 +149,29 @@ test "any scripted one-key question and entry decode to themselves, and pass" (
   script = "{Event.shown(:other(0x22, text)).text(Secrets())}\n{answer.text(Secrets())}\n"
   expect decoded(encoded(script, buffer)) == script
   expect checked(script, encoded(script, buffer)) == "matched 2, differed 0\n"
+}
+
+test "encode writes the question and the entry as ordinary texts" {
+  expect encoded("SIM: command 22 \"Go\"\nPhone: enter \"no\"").lines()[3..5] == [
+    "< D0 0E 81 03 01 22 00 82 02 81 82 8D 03 04 47 6F 90 00",
+    "> 80 14 00 00 11 81 03 01 22 00 82 02 82 81 83 01 00 8D 03 04 6E 6F",
+  ]
+}
+
+test "enter answers no other command, and a mask doesn't answer this one" {
+  expect encoded("SIM: command 13 \"\"\nPhone: enter \"Y\"") fails Fault {
+    line: 2,
+    problem: :wrong_action,
+  }
+
+  expect checked("SIM: command 22 \"\"\nPhone: enter ****", "")
+    == "script line 2: this entry is masked, so write the real one in quotes"
+}
+
+test "a hidden entry isn't read as yes or no when damage turns its type 23 into 22" {
+  var out = Wire()
+  out.fetch(hex("8103012304 8D00 91020101"))
+  out.send(0x14, hex("8103012204 830100 8D020401"), 0x9300, Framing {})
+  out.fetch(hex("8103022180") + wire.text_field("£ yes", :ucs2))
+  expect decoded(out.lines().join("\n")).lines().last() == `SIM:   show "**** yes"`
 }

@@ -12,6 +12,10 @@ const hidden_bit: u8 = 0x04
 // In a notice's qualifier, this keeps it on the screen until the customer clears it.
 const wait_for_customer_bit: u8 = 0x80
 
+// A one-key question is printed and scripted as any other command is, but has a text and an entry.
+const one_key_kind: u8 = 0x22
+const yes_no_bit: u8 = 0x04
+
 pub table Kind | code: u8 {
   notice       | 0x21
   question     | 0x23
@@ -44,7 +48,7 @@ pub type Prompt =
   | menu(Menu)
   | notice(Text)
   | question(Question)
-  | other(OtherKind, Text)  // Something such as sending an SMS, of which only the title is shown.
+  | other(OtherKind, Text)  // Something such as sending an SMS, of which only one text is shown.
 
 // These identify a prompt, and its response repeats them.
 pub data Details { number: u8, kind: u8, qualifier: u8 }
@@ -52,6 +56,8 @@ pub data Details { number: u8, kind: u8, qualifier: u8 }
 pub data Fetched { details: Details, prompt: Prompt }
 
 pub fn Prompt.is_hidden(self) -> Bool { self is :question(question) and question.is_hidden }
+
+pub fn Prompt.is_one_key(self) -> Bool { self is :other(kind, _) and kind == one_key_kind }
 
 // Whether the details are those of a GET INPUT with its qualifier's third bit set.
 pub spec fn Details.say_hidden(self) -> Bool { @kind == 0x23 and @qualifier / 4 % 2 == 1 }
@@ -65,6 +71,8 @@ pub fn Details.is_hidden(self) -> Bool {
 pub fn Details.is_digits_only(self) -> Bool {
   @kind == Kind.question.code and (@qualifier & any_characters_bit) == 0
 }
+
+pub fn Details.is_yes_no(self) -> Bool { @kind == one_key_kind and (@qualifier & yes_no_bit) != 0 }
 
 pub fn read_details(found: Fields) -> Details {
   some([number, kind, qualifier]) = found.one(:details) else fail Problem.bad_details
@@ -106,6 +114,11 @@ fn read_question(found: Fields, qualifier: u8) -> Question {
   }
 }
 
+fn read_command_text(found: Fields, kind: u8) -> Text {
+  if kind == one_key_kind and found.one(:text) is some(text) { return alphabet.read_text(text) }
+  read_title(found)
+}
+
 pub fn read(bytes: [u8]) -> Fetched {
   // A prompt is hidden exactly when the SIM says so.
   claim if succeeds { result.prompt.is_hidden() == result.details.say_hidden() }
@@ -118,7 +131,7 @@ pub fn read(bytes: [u8]) -> Fetched {
     some(:menu) => :menu(read_menu(found))
     some(:notice) => :notice(read_text(found))
     some(:question) => :question(read_question(found, details.qualifier))
-    none => :other(details.kind, read_title(found))
+    none => :other(details.kind, read_command_text(found, details.kind))
   }
 
   Fetched { details, prompt }
@@ -165,6 +178,7 @@ pub fn Fetched.bytes(self) -> List<u8> {
       Tag.text.write(edit inner, alphabet.write_text(question.text))
       Tag.length_range.write(edit inner, [question.min_length, question.max_length])
     }
+    :other(_, text) if @prompt.is_one_key() => Tag.text.write(edit inner, alphabet.write_text(text))
     :other(_, title) => Tag.title.write(edit inner, alphabet.write_label(title))
   }
 

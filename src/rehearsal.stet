@@ -17,7 +17,7 @@ pub fn response_to(shown: Prompt, action: Action) -> Response {
     :ok => Response {}
     :decline(reason) => Response { declined: reason }
     :select(choice) if shown is :menu(_) => Response { item_id: choice.id }
-    :enter(text) if shown is :question(_) => Response { text }
+    :enter(text) if shown is :question(_) or shown.is_one_key() => Response { text }
     :select(_) | :enter(_) => fail Problem.wrong_action
   }
 }

@@ -37,17 +37,32 @@ fn read_item_id(found: Fields) -> u8? {
   id
 }
 
-// Reads a TERMINAL RESPONSE. The details say which prompt it's for.
-pub fn read(bytes: [u8]) -> (Details, Response) {
-  found = fields.read(bytes)
-  details = prompt.read_details(found)
-  (text, unfilled_text): (Text?, Text?) = match found.one(:text) {
+// Returns the text and its other reading. At a hidden prompt, the details don't change how it's
+// read, since they may be a PIN's that were damaged.
+fn read_entry(found: Fields, details: Details, is_prompt_hidden: Bool) -> (Text?, Text?) {
+  is_yes_no = not is_prompt_hidden and details.is_yes_no()
+  match found.one(:text) {
+    some([0x04, 0x00]) if is_yes_no => ("no", none)
+    some([0x04, 0x01]) if is_yes_no => ("yes", none)
     some(value) => (alphabet.read_text(value), alphabet.read_unfilled_text(value))
     none => (none, none)
   }
+}
 
+// Reads a TERMINAL RESPONSE. The details say which prompt it's for.
+pub fn read(bytes: [u8], is_prompt_hidden: Bool = true) -> (Details, Response) {
+  found = fields.read(bytes)
+  details = prompt.read_details(found)
+  (text, unfilled_text) = read_entry(found, details, is_prompt_hidden)
   declined = read_reason(found)
   (details, Response { declined, item_id: read_item_id(found), text, unfilled_text })
+}
+
+// If a response says that its entry is hidden, it's read the same at any prompt.
+pub proof fn hidden_entries_read_alike(bytes: [u8], is_prompt_hidden: Bool) {
+  claim if read(bytes) returns (details, given) and details.say_hidden() {
+    read(bytes, is_prompt_hidden) returns same and same == (details, given)
+  }
 }
 
 // The questions that a malformed response seems to answer, going by the fields that can be read.

@@ -39,6 +39,8 @@ fn resolve(shown: Prompt, response: Response) -> Answer {
       text = response.text else fail Problem.no_entry
       if question.is_hidden { :entered_hidden } else { :entered(text, response.unfilled_text) }
     }
+    :other(_, _) if shown.is_one_key() and response.text is some(text) =>
+      :entered(text, response.unfilled_text)
     :main_menu(_) | :notice(_) | :other(_, _) => :ok
   }
 }
@@ -129,9 +131,13 @@ pub fn add_digits(edit known: Secrets, entry: Str, shown: Prompt) {
 // prompt or the response may have been damaged, so it's enough that one of them says it's hidden.
 pub fn Session.note_entry(edit self, details: Details, response: Response) {
   claim @shows_same_as(old self), @secrets.include(old @secrets)
+  claim @secrets.is_incomplete == old @secrets.is_incomplete
   claim if (old self).hides_entry(details)
       and (response.text else response.unfilled_text) is not none {
     is_remembered(response, @secrets)
+      and if response.text is some(entry) and @open is some(open) {
+        has_digits_of(@secrets, entry, open.prompt)
+      }
   } else {
     identical(@secrets, old @secrets)
   }
@@ -169,6 +175,10 @@ pub fn Session.answer(edit self, details: Details, response: Response) -> Answer
         succeeds and result == :selected(item)
       }
     }
+  }
+
+  claim if succeeds and response.declined is none and old @open?.prompt is some(:menu(_)) {
+    result is :selected(_)
   }
 
   // The main menu changes only when the phone accepts a new one.
