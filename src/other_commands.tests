@@ -1,6 +1,10 @@
 // Commands whose later titles, and whose responses' texts, are skipped.
 import server/scenarios
+import ./decoder
+import ./helpers { checked, decoded, hex }
 import ./main { expect_output }
+import ./problem { Problem }
+import ./wire { Framing, Wire, field }
 
 test "a USSD reply with coding 48 and a call with two titles decode" with scenarios {
   trace = """
@@ -30,4 +34,65 @@ test "a USSD reply with coding 48 and a call with two titles decode" with scenar
 
     """
   expect_output("decode", trace, stdout)
+}
+
+fn captured(details: [u8], asked: [u8], answered: [u8]) -> Text {
+  var out = Wire()
+  out.fetch(concat([details, asked]))
+  out.send(0x14, concat([details, hex("830100"), answered]), 0x9000, Framing {})
+  out.lines().join("\n")
+}
+
+type PlainKind = u8 where it is not 0x21..=0x25
+
+test "any command decodes to its first title, whatever its unprinted fields hold" (
+  kind: PlainKind,
+  qualifier: u8,
+  titles: List<List<u8>>,
+  texts: List<List<u8>>,
+) {
+  rest = titles.flat_map(title => field(0x85, title)) + texts.flat_map(text => field(0x8d, text))
+  trace = captured(hex("810301") + [kind, qualifier], field(0x05, "Wait") + rest, rest)
+  expect decoded(trace)
+    == "Phone: start\nSIM:   command {Int(kind).hex(2).upper_ascii()} \"Wait\"\nPhone: ok\n"
+  expect checked(decoded(trace), trace) == "matched 3, differed 0\n"
+}
+
+test "a one-key question without a text shows its first title" (later: List<u8>) {
+  expect decoded(captured(hex("8103012200"), field(0x85, "Go") + field(0x85, later), []))
+    == "Phone: start\nSIM:   command 22 \"Go\"\nPhone: ok\n"
+}
+
+const any_prompt = hex("8500 8D00 8F020141 91020009")
+
+test "two titles in a menu are a fault" {
+  trace = captured(hex("810301 {each("24", "25")} 00"), any_prompt + hex("8500"), hex("900101"))
+  expect decoder.decode(trace).fault?.problem == Problem.repeated_field
+}
+
+test "a response to any of the five types that are known has to have a readable text" {
+  (texts, problem) =
+    each(("8D024841", Problem.unknown_coding), ("8D00 8D00", Problem.repeated_field))
+  trace = captured(hex("810301 {each(21..26)} 00"), any_prompt, hex("900101 {texts}"))
+  expect decoder.decode(trace).fault?.problem == problem
+}
+
+test "a text at a hidden prompt is never skipped, whichever type its response gives" {
+  (instruction, status) = each((u8(0x14), u16(0x9300)), (u8(0x15), u16(0x9000)))
+  for kind in 0..=255 {
+    var out = Wire()
+    out.fetch(hex("8103012304 8D00 91020404"))
+    out.send(instruction, hex("810301 {kind.hex(2)} 04 830100 8D050434383231"), status, Framing {})
+    out.fetch(hex("8103022180") + wire.text_field("is 4821", :gsm))
+    expect decoded(out.lines().join("\n")).lines().last() == `SIM:   show "is ****"`
+  }
+}
+
+test "an unreadable text at a hidden prompt is a fault, whichever type its response gives" {
+  for kind in 0..=255 {
+    var out = Wire()
+    out.fetch(hex("8103012304 8D00 91020404"))
+    out.send(0x14, hex("810301 {kind.hex(2)} 04 830100 8D054834383231"), 0x9300, Framing {})
+    expect decoder.decode(out.lines().join("\n")).fault?.problem == Problem.unreadable_entry
+  }
 }
