@@ -27,6 +27,8 @@ None.
 - If a hidden entry's response doesn't have the open prompt's details, its digits are masked if either
   says `digits`. By its details, they're cut to the greatest length of the latest question with that
   number, and aren't cut if there was none.
+- At a hidden prompt, a response's text is an entry whichever type its details give. It's never
+  skipped, or read as yes or no.
 - A hidden entry that can't be read is a fault. That covers any malformed TERMINAL RESPONSE at a
   hidden prompt, and any other malformed response that has a question's details before its damage.
 - If the SIM refuses a response to a hidden prompt partway, that's no fault so long as the phone

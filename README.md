@@ -147,6 +147,8 @@ plain list. The top bit of these tags is ignored, and other fields are skipped.
 | 15 | Makes a selection from the main menu a request for help, which is skipped |
 
 Any other type is printed as a `command`:
+- It shows its first title, and skips the rest. Two titles in a menu are a fault.
+- In a response to any `command` but 22, the texts are skipped, whatever they hold.
 - Type 22 is a one-key question. Its text is field 0D, or without that field, its title. A successful
   response prints as `enter` if it has a text, and else as `ok`, and gets no comment on limits.
   `encode` writes both the question and the entry as ordinary texts, in field 0D.

@@ -74,6 +74,11 @@ pub fn Details.is_digits_only(self) -> Bool {
 
 pub fn Details.is_yes_no(self) -> Bool { @kind == one_key_kind and (@qualifier & yes_no_bit) != 0 }
 
+// Whether they're those of a command that asks the customer nothing, such as sending an SMS.
+pub fn Details.is_plain_command(self) -> Bool {
+  @kind != one_key_kind and OtherKind.of(@kind) is not none
+}
+
 pub fn read_details(found: Fields) -> Details {
   some([number, kind, qualifier]) = found.one(:details) else fail Problem.bad_details
   Details { number, kind, qualifier }
@@ -116,7 +121,7 @@ fn read_question(found: Fields, qualifier: u8) -> Question {
 
 fn read_command_text(found: Fields, kind: u8) -> Text {
   if kind == one_key_kind and found.one(:text) is some(text) { return alphabet.read_text(text) }
-  read_title(found)
+  if found.all(:title).first() is some(title) { alphabet.read_label(title) } else { "" }
 }
 
 pub fn read(bytes: [u8]) -> Fetched {

@@ -40,6 +40,7 @@ fn read_item_id(found: Fields) -> u8? {
 // Returns the text and its other reading. At a hidden prompt, the details don't change how it's
 // read, since they may be a PIN's that were damaged.
 fn read_entry(found: Fields, details: Details, is_prompt_hidden: Bool) -> (Text?, Text?) {
+  if not is_prompt_hidden and details.is_plain_command() { return (none, none) }
   is_yes_no = not is_prompt_hidden and details.is_yes_no()
   match found.one(:text) {
     some([0x04, 0x00]) if is_yes_no => ("no", none)

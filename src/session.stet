@@ -158,6 +158,12 @@ pub fn Session.answer(edit self, details: Details, response: Response) -> Answer
   // A hidden entry becomes a secret even if its response is faulty, and no secret is forgotten.
   claim if (old self).hides_entry(details) { is_remembered(response, @secrets) }
   claim @secrets.include(old @secrets)
+  claim if (old self).hides_entry(details)
+      and response.text is some(entry)
+      and old @open is some(open) {
+    has_digits_of(@secrets, entry, open.prompt)
+  }
+
   claim if succeeds and result is :entered(_, _) { not (old self).is_prompt_hidden() }
 
   // A selection is the item with that number in the open menu, and each such item can be selected.
