@@ -67,6 +67,8 @@ None.
   padding, which would break rule 6.
 - To `check`, `enter ****` anywhere but straight after a hidden question is the same fault as it is
   to `encode`. Of several faults in a script, both commands choose in the same way.
+- The comment of a failed decoding is a fault only on a line of its own. It ranks with other lines that
+  can't be read, so it's reported before an earlier step that doesn't fit the dialogue.
 - An entry that `check` counts as hidden because of its pair is masked like any other hidden entry,
   so without a last `@` that may be fill, carriage return or U+FFFF too.
 - Stars in a script's hidden entry are just stars to the masking: `"48****"` doesn't mask "4821".

@@ -89,6 +89,11 @@ written as `\u{d}`.
 | `Phone: ok` | Answers any prompt but a `menu` or an `ask` |
 | `Phone: back`, `cancel`, `timeout`, `help` or `unable` | Declines a prompt |
 
+A failed `decode` prints the line below, and its masks would match any texts. So to `check` and
+`encode`, that line of a script is a fault, with or without blanks around it:
+
+    # every text is masked, since a hidden entry may be in the unread part
+
 ## Checking a trace
 `check SCRIPT [TRACE]` exits with 0 if nothing differed, and else with 3. The example above prints:
 

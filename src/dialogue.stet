@@ -8,6 +8,10 @@ import ./trace { Lines }
 
 part proofs/dialogue
 
+// A script can't have this line, since the masks above it would match any texts.
+pub const withheld_comment: Str =
+  "# every text is masked, since a hidden entry may be in the unread part"
+
 pub type Event =
   | started
   | shown(Prompt)
@@ -144,7 +148,7 @@ pub fn Event.text(self, known: Secrets) -> Text {
       "{place(lines)}: the SIM refused {title_of(instruction)} ({refusal_text(status)})"
     :skipped(lines) => "{place(lines)}: skipped a command that isn't a part of the dialogue"
     :broke(lines, limit, entry) => "{place(lines)}: {breach_text(limit, entry, known)}"
-    :texts_withheld => "# every text is masked, since a hidden entry may be in the unread part"
+    :texts_withheld => withheld_comment
   }
 }
 

@@ -68,6 +68,7 @@ pub table Problem    | message: Str {
   padded_label       | "a title or a label of this prompt ends in U+FFFF, which would be read as padding"
   stray_item         | "an item has to follow its menu"
   masked_entry       | "this entry is masked, so write the real one in quotes"
+  failed_decoding    | "this script came from a failed decoding, which masked every text"
   wrong_action       | "this doesn't fit the open prompt: select is for a menu, and enter for a question"
   wrong_label        | "the item with that number has another label"
 }

@@ -1,6 +1,7 @@
 // Reads a scripted dialogue, which is written the way that a decoded one is printed.
 import codec
 import scan { Scanner }
+import ./dialogue
 import ./line_ends
 import ./problem { Fault, Problem }
 import ./prompt { Item, Menu, OtherKind, Prompt, Question }
@@ -129,8 +130,10 @@ fn add_item(edit lines: List<Line>, item: Item) {
 }
 
 fn add_line(edit lines: List<Line>, number: Int, content: [u8], allows_masks: Bool) {
-  tokens = read_tokens(content.utf8() else fail Problem.not_utf8)
+  line = content.utf8() else fail Problem.not_utf8
+  tokens = read_tokens(line)
   match tokens {
+    [] if line.trim_chars(blanks) == dialogue.withheld_comment => fail Problem.failed_decoding
     [] => {}
     [:word("SIM:"), ..] => lines.push(Line { number, step: :show(read_prompt(tokens[1..])) })
     [:word("Phone:"), ..] => {
