@@ -1,6 +1,9 @@
 // Characters that take no room on a terminal.
 import server/scenarios { CommandResult }
+import ./dialogue { Event }
+import ./helpers { checked, decoded, encoded }
 import ./main { expect_check, expect_output }
+import ./secrets { Secrets }
 
 test "invisible characters are escaped in an entry, its comment and a notice" with scenarios {
   trace = """
@@ -51,4 +54,61 @@ test "check shows the soft hyphen by which two texts differ" with scenarios {
 
     """
   expect_check("want.script", script, trace, CommandResult { exit_code: 3, stdout })
+}
+
+const invisible: List<Char> = "\u{ad}\u{200b}\u{200c}\u{200d}\u{2060}\u{feff}".char_list()
+
+fn escaped(char: Char) -> Text { "\\u\{{Int(char).hex(1)}}" }
+
+test "a character is escaped by its code exactly when it's invisible or unsafe" {
+  for code in 0..=0xffff {
+    char = Char.of(u32(code)) else continue
+    if char is '"' | '\\' | '\n' { continue }
+    expected = if invisible.has(char) or char.is_unsafe_to_print() {
+      escaped(char)
+    } else {
+      "{char}"
+    }
+
+    expect Event.shown(:notice("{char}")).text(Secrets()) == "SIM:   show \"{expected}\""
+  }
+}
+
+// Each place where a text is printed has a ~.
+const every_text = """
+  SIM:   ask "~" digits 0-9
+  Phone: enter "~"
+  # lines 5-6: the entry has "~" where only digits are allowed
+  SIM:   main-menu "~"
+           1 "~"
+  Phone: ok
+  Phone: open 1 "~"
+  SIM:   menu "~"
+           1 "~"
+  Phone: select 1 "~"
+  SIM:   command 22 "~"
+  Phone: enter "~"
+  SIM:   command 13 "~"
+  Phone: ok
+  SIM:   show "~"
+
+  """
+
+test "each invisible character is escaped in every text that decode or check prints" {
+  for char in invisible {
+    script = every_text.replace("~", "{char}")
+    expect decoded(encoded(script)) == every_text.replace("~", escaped(char))
+
+    other = every_text.replace("~", "")
+    expect checked(script, encoded(other))
+      == checked(every_text, encoded(other)).replace("~", escaped(char))
+    expect checked(other, encoded(script))
+      == checked(other, encoded(every_text)).replace("~", escaped(char))
+  }
+}
+
+test "an echo with an invisible character inside counts as reworded" {
+  script = "SIM: ask \"\" hidden digits 4-4\nPhone: enter \"4821\"\n"
+    + `SIM: show "48\u{200b}21 \u{200b}4821"`
+  expect decoded(encoded(script)).lines().last() == `SIM:   show "48\u{200b}21 \u{200b}****"`
 }
