@@ -28,6 +28,8 @@ The first example prints:
 
 - `decode` and `encode` read standard input if there's no file, or it's `-`.
 - In traces and scripts, LF, CR LF and a lone CR each end one line, however they're mixed.
+- Wherever a text is printed, the invisible U+00AD, U+200B to U+200D, U+2060 and U+FEFF are escaped,
+  as in `\u{200b}`. So are characters that could control a terminal.
 - `decode --commands` also lists each joined command, with the lines that it took.
 - `encode --buffer BYTES` sets the most data in one message, from 1 to 255 (the default). Headers
   and status bytes don't count. **A script and its trace hold the real PIN.**
@@ -46,7 +48,8 @@ is no limit. So "60 517" at `hidden digits 4-4` also masks 60517 and 6051.
 
 - Either form is left out if it has fewer than four digits.
 - That covers refused entries, and every entry that `check` counts as hidden, each by its own question.
-- **Any other altered copy still shows,** such as "60-51" or "605".
+- **Any other altered copy still shows,** such as "60-51", "605" or one with an invisible character
+  inside.
 
 ## Entries that break their limits
 Some phones let through what a question forbids. `decode` points that out in comments, with the lines

@@ -64,13 +64,17 @@ table refusal_text(status: u16) -> Str {
   else   => "an unlisted status"
 }
 
+fn is_invisible(char: Char) -> Bool {
+  char is '\u{ad}' | '\u{200b}'..='\u{200d}' | '\u{2060}' | '\u{feff}'
+}
+
 fn in_quotes(text: [Char]) -> Text {
   var out = "\""
   for char in text {
     match char {
       '"' | '\\' => out.add("\\{char}")
       '\n' => out.add("\\n")
-      _ if char.is_unsafe_to_print() => out.add("\\u\{{Int(char).hex(1)}}")
+      _ if char.is_unsafe_to_print() or is_invisible(char) => out.add("\\u\{{Int(char).hex(1)}}")
       else => out.push_char(char)
     }
   }
