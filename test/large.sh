@@ -49,3 +49,16 @@ printf 'SIM:   ask "Amount" digits 1-6\nPhone: enter "%s"\n' "$entry" > script
   echo "# lines 5-520: the entry has \"$entry\" where only digits are allowed"
 } > expected
 round_trip 255
+
+# The longest one-key question, and its longest entry.
+text=$(printf %.65521s "$entry")
+printf 'SIM:   command 22 "%s"\nPhone: enter "%s"\n' "$text" "$entry" > script
+cp script expected
+round_trip 255
+
+# A PIN whose digits fill a notice, and which the SIM also cuts to four.
+digits=$(awk 'BEGIN { printf "4821"; for (i = 4; i < 65521; i++) printf "7" }')
+visit='SIM:   ask "PIN" hidden digits 4-4\nPhone: enter %s\nSIM:   show "%s"\nPhone: ok\n'
+printf "$visit" "\"#$digits\"" "$digits" "\"#$digits\"" 4821 > script
+printf "$visit" '****' '****' '****' '****' > expected
+round_trip 255
