@@ -188,7 +188,8 @@ steps, and take each prompt and response to be what the program reads from its f
 About `decode`:
 - **Every hidden entry is remembered** to the end of the trace, even if its response was refused or
   came in another command. An entry is hidden if its question or its response says so. If it was
-  read in two ways, both are remembered.
+  read in two ways, both are remembered. If the open question is `digits`, so are the entry's digits,
+  whole and cut, wherever that leaves at least four.
 - A response to a hidden question that can't be read is a fault, unless the SIM refused it and the
   phone then sent a readable one that begins with the same bytes.
 - **Every printed text is masked,** with the hidden entries of the whole trace. One `****` replaces
@@ -226,8 +227,8 @@ About `check`:
 - In matching two texts, a run of four or more stars stands for any characters, and all the rest has
   to be the same.
 - **Its report is masked** with the hidden entries of both files, and with any entry that's paired
-  with a hidden one. A step prints the same whatever its masks hide, and nothing but the report goes
-  to standard output.
+  with a hidden one. That includes the two forms of their digits, each by its own question. A step
+  prints the same whatever its masks hide, and nothing but the report goes to standard output.
 
 **Only tested**
 - Reading the command line and the files, and ending with the right exit code.
@@ -236,7 +237,11 @@ About `check`:
   a malformed response by its details.
 - That a hidden entry is masked whichever coding or fill it and its echo have. That includes finding
   the second reading of one that may be filled with zeros.
-- That nothing but a hidden entry is taken for one, and so masked.
+- That a PIN's digits are masked if its response is late, or its question was damaged.
+- That nothing but a hidden entry or one of its forms is masked.
+- What's printed for a one-key question and its answer. That a command's other titles and texts are
+  skipped, and that a text at a hidden prompt never is.
+- That a script from a failed decoding is refused.
 - That a trace or a script gives the same answer and line numbers, whichever line ends it has.
 - That a valid trace is accepted. The proofs about joining cover the exchanges that aren't faults.
 - The wording and escaping of the printed lines, that the phone starts every exchange, and which
@@ -259,9 +264,11 @@ About `check`:
   "GHS 2000" prints as "GHS ****". So test PINs should differ from the amounts and phone numbers in
   use. The same goes for a mask in a comment, where an entry's other characters spell a PIN.
 - Messages have no checksum. Damage that changes or removes an entry can leave a valid trace, and
-  the true PIN then isn't masked where the SIM shows it. A copy of a PIN that's damaged, reworded or
-  cut short isn't masked either, and nor is a PIN whose chain was refused and then sent again with
-  other digits in the part that hadn't been sent.
+  the true PIN then isn't masked where the SIM shows it. Apart from the two forms of its digits, a
+  copy of a PIN that's damaged, reworded or cut short isn't masked either. Nor is a PIN whose chain
+  was refused and then sent again with other digits in the part that hadn't been sent.
+- A PIN isn't masked if the capture ends before it's entered.
+- Another command whose data resembles a damaged hidden response is a fault.
 - Line numbers aren't masked, so with a very small buffer they can tell a PIN's length.
 - If the SIM forgets to hide a PIN, `check` only knows that from the script's `enter` that it's paired
   with. So it isn't masked if the dialogues part first, and nor is another attempt that was refused.
