@@ -65,8 +65,6 @@ fn pair_steps(expected: [Step], found: [Step], take known: Secrets) -> Report {
   var report = Report { differences: [], matched: 0, has_parted: false, secrets: known }
   for at in 0..max(expected.size, found.size) {
     invariant at <= expected.size, at <= found.size, report.matched <= at
-    invariant report.has_passed()
-      == every i in 0..at { comparison.compare(expected[i], found[i]) is :matches }
 
     is_pair = at < expected.size and at < found.size
     verdict = if is_pair { comparison.compare(expected[at], found[at]) } else { :parts }

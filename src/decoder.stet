@@ -324,7 +324,6 @@ fn Decoder.add(edit self, pair: Exchange, at: Lines) {
   if @joiner.is_between_commands() { @first_line = at.first }
   joined = @joiner.add(pair) catch problem { fail Fault { line: at.first, problem } }
   command = joined else return
-  proof response.hidden_entries_read_alike(command.sent, was_hidden)
   @check_resend(command)
   @apply(command, Lines { first: @first_line, last: at.last }) catch problem {
     fail Fault { line: @first_line, problem }

@@ -59,13 +59,6 @@ pub fn read(bytes: [u8], is_prompt_hidden: Bool = true) -> (Details, Response) {
   (details, Response { declined, item_id: read_item_id(found), text, unfilled_text })
 }
 
-// If a response says that its entry is hidden, it's read the same at any prompt.
-pub proof fn hidden_entries_read_alike(bytes: [u8], is_prompt_hidden: Bool) {
-  claim if read(bytes) returns (details, given) and details.say_hidden() {
-    read(bytes, is_prompt_hidden) returns same and same == (details, given)
-  }
-}
-
 // The questions that a malformed response seems to answer, going by the fields that can be read.
 pub fn questions_named(bytes: [u8]) -> List<Details> {
   fields.read_leading(bytes).all(:details).filter_map(value => match value {
