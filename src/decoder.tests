@@ -1,5 +1,7 @@
 import codec
+import server/scenarios
 import ./helpers { decoded, hex, withheld }
+import ./main { expect_output }
 
 fn sized(bytes: Str) -> Text { "{hex(bytes).size.hex(2)} {bytes}" }
 
@@ -252,4 +254,136 @@ test "the PIN doesn't show if any one line is lost, repeated or cut short" {
       expect not ["48", "82", "34 38", "32 31", "3438"].any(part => output.contains(part))
     }
   }
+}
+
+test "a prompt in parts, with two retries, is one command, and so is a chained response"
+    with scenarios {
+  trace = """
+    > 80 F2 00 00 00
+    < 91 1E
+    > 80 12 00 00 00
+    < 6C 10
+    > 80 12 00 00 10
+    < D0 1C 81 03 01 24 00 82 02 81 82 85 03 50 61 79 9F 0E
+    > 00 C0 00 00 10
+    < 6C 0E
+    > 00 C0 00 00 0E
+    < 8F 06 07 57 61 74 65 72 8F 04 01 54 61 78 90 00
+    > 90 14 00 00 0A 81 03 01 24 00 82 02 82 81 83
+    < 90 00
+    > 80 14 00 00 05 01 00 90 01 01
+    < 90 00
+
+    """
+  stdout = """
+    # lines 1-2: STATUS
+    # lines 3-10: FETCH
+    SIM:   menu "Pay"
+             7 "Water"
+             1 "Tax"
+    # lines 11-14: TERMINAL RESPONSE
+    Phone: select 1 "Tax"
+
+    """
+  expect_output("decode --commands", trace, stdout)
+}
+
+test "texts are shown after an entry was sent again, though a prompt was never fetched" {
+  trace = """
+    > 80 F2 00 00 00
+    < 91 15
+    > 80 12 00 00 10
+    < D0 13 81 03 01 23 04 82 02 81 82 8D 04 04 50 49 61 05
+    > 00 C0 00 00 05
+    < 4E 91 02 04 04 90 00
+    > 90 14 00 00 10 81 03 01 23 04 82 02 82 81 83 01 00 8D 05 04 34
+    < 93 00
+    > 90 14 00 00 10 81 03 01 23 04 82 02 82 81 83 01 00 8D 05 04 34
+    < 90 00
+    > 80 14 00 00 03 38 32 31
+    < 91 19
+    > 80 12 00 00 19
+    < D0 17 81 03 02 21 80 82 02 81 82 8D 0C 04 50 49 4E 20 69 73 20 34 38 32 31 90 00
+    > 80 14 00 00 0C 81 03 02 21 80 82 02 82 81 83 01 00
+    < 91 10
+
+    """
+  dialogue = """
+    SIM:   ask "PIN" hidden digits 4-4
+    # lines 7-8: the SIM refused TERMINAL RESPONSE (93 00, busy)
+    Phone: enter ****
+    SIM:   show "PIN is ****"
+    Phone: ok
+
+    """
+  expect decoded(trace)
+    == dialogue + "line 16: the SIM said that a prompt is pending, and the trace ends without it"
+}
+
+test "going back after a part of an entry masks every text" {
+  trace = """
+    > 80 F2 00 00 00
+    < 91 1C
+    > 80 12 00 00 1C
+    < D0 1A 81 03 01 21 80 82 02 81 82 8D 0F 04 46 69 72 73 74 20 50 49 4E 20 34 38 32 31 90 00
+    > 80 14 00 00 0C 81 03 01 21 80 82 02 82 81 83 01 00
+    < 91 15
+    > 80 12 00 00 15
+    < D0 13 81 03 02 23 04 82 02 81 82 8D 04 04 50 49 4E 91 02 04 04 90 00
+    > 90 14 00 00 10 81 03 02 23 04 82 02 82 81 83 01 00 8D 05 04 34
+    < 93 00
+    > 80 14 00 00 0C 81 03 02 23 04 82 02 82 81 83 01 11
+    < 90 00
+
+    """
+  dialogue = """
+    SIM:   show "****"
+    Phone: ok
+    SIM:   ask "****" hidden digits 4-4
+    # lines 9-10: the SIM refused TERMINAL RESPONSE (93 00, busy)
+    # every text is masked, since a hidden entry may be in the unread part
+
+    """
+  expect decoded(trace) == dialogue + "line 9: a hidden entry can't be read, and so can't be masked"
+}
+
+test "a main menu that's declined leaves the earlier one, and asking for help opens nothing"
+    with scenarios {
+  trace = """
+    > 80 10 00 00 04 FF FF FF FF
+    < 91 18
+    > 80 12 00 00 18
+    < D0 16 81 03 01 25 00 82 02 81 82 85 04 53 69 6B 61 8F 05 01 53 65 6E 64 90 00
+    > 80 14 00 00 0C 81 03 01 25 00 82 02 82 81 83 01 00
+    < 91 18
+    > 80 12 00 00 18
+    < D0 16 81 03 02 25 00 82 02 81 82 85 03 4E 65 77 8F 06 01 4C 6F 61 6E 73 90 00
+    > 80 14 00 00 0C 81 03 02 25 00 82 02 82 81 83 01 30
+    < 90 00
+    > 80 C2 00 00 0B D3 09 82 02 01 81 90 01 01 95 00
+    < 90 00
+    > 80 C2 00 00 09 D3 07 82 02 01 81 90 01 01
+    < 91 15
+    > 80 12 00 00 15
+    < D0 13 81 03 03 24 00 82 02 81 82 85 02 54 6F 8F 04 01 41 6D 61 90 00
+    > 80 14 00 00 0C 81 03 03 24 00 82 02 82 81 83 01 12
+    < 90 00
+
+    """
+  stdout = """
+    Phone: start
+    SIM:   main-menu "Sika"
+             1 "Send"
+    Phone: ok
+    SIM:   main-menu "New"
+             1 "Loans"
+    Phone: unable
+    # lines 11-12: skipped a command that isn't a part of the dialogue
+    Phone: open 1 "Send"
+    SIM:   menu "To"
+             1 "Ama"
+    Phone: timeout
+
+    """
+  expect_output("decode", trace, stdout)
 }

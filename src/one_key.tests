@@ -175,3 +175,28 @@ test "a hidden entry isn't read as yes or no when damage turns its type 23 into 
   out.fetch(hex("8103022180") + wire.text_field("£ yes", :ucs2))
   expect decoded(out.lines().join("\n")).lines().last() == `SIM:   show "**** yes"`
 }
+
+test "an empty text takes a one-key question's title's place, and no other command shows one"
+    with scenarios {
+  trace = """
+    > 80 F2 00 00 00
+    < 91 19
+    > 80 12 00 00 19
+    < D0 17 81 03 01 28 00 82 02 81 82 8D 0C 04 53 69 6B 61 20 77 61 6C 6C 65 74 90 00
+    > 80 14 00 00 0C 81 03 01 28 00 82 02 82 81 83 01 00
+    < 91 14
+    > 80 12 00 00 14
+    < D0 12 81 03 02 22 00 82 02 81 82 85 05 54 69 74 6C 65 8D 00 90 00
+    > 80 14 00 00 0E 81 03 02 22 00 82 02 82 81 83 01 00 8D 00
+    < 90 00
+
+    """
+  stdout = """
+    SIM:   command 28 ""
+    Phone: ok
+    SIM:   command 22 ""
+    Phone: enter ""
+
+    """
+  expect_output("decode", trace, stdout)
+}

@@ -215,3 +215,41 @@ test "a greatest length of 255 cuts nothing" {
   expect decoded(encoded(script)).lines().last()
     == "SIM:   show \"{if is_cut { "****" } else { echo }}\""
 }
+
+test "a late PIN is cut to the length of the latest question with its number" with scenarios {
+  trace = """
+    > 80 F2 00 00 00
+    < 91 18
+    > 80 12 00 00 18
+    < D0 16 81 03 01 23 00 82 02 81 82 8D 07 04 41 6D 6F 75 6E 74 91 02 01 06 90 00
+    > 80 14 00 00 11 81 03 01 23 00 82 02 82 81 83 01 00 8D 03 04 35 30
+    < 90 00
+    > 80 10 00 00 04 FF FF FF FF
+    < 91 15
+    > 80 12 00 00 15
+    < D0 13 81 03 01 23 04 82 02 81 82 8D 04 04 50 49 4E 91 02 04 04 90 00
+    > 80 10 00 00 04 FF FF FF FF
+    < 90 00
+    > 80 14 00 00 14 81 03 01 23 04 82 02 82 81 83 01 00 8D 06 04 37 33 39 35 32
+    < 93 00
+    > 80 F2 00 00 00
+    < 91 16
+    > 80 12 00 00 16
+    < D0 14 81 03 02 21 80 82 02 81 82 8D 09 04 4E 6F 74 20 37 33 39 35 90 00
+    > 80 14 00 00 0C 81 03 02 21 80 82 02 82 81 83 01 00
+    < 90 00
+
+    """
+  stdout = """
+    SIM:   ask "Amount" digits 1-6
+    Phone: enter "50"
+    Phone: start
+    SIM:   ask "PIN" hidden digits 4-4
+    Phone: start
+    # lines 13-14: the SIM refused TERMINAL RESPONSE (93 00, busy)
+    SIM:   show "Not ****"
+    Phone: ok
+
+    """
+  expect_output("decode", trace, stdout)
+}
