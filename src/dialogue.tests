@@ -1,6 +1,6 @@
 fn printed(event: Event, pin: Str = "4821") -> Text {
   var known = Secrets()
-  known.add(pin)
+  known.add(pin.char_list())
   event.text(known)
 }
 

@@ -38,31 +38,28 @@ pub spec fn Secrets.include(self, earlier: Secrets) -> Bool {
   }
 }
 
-pub fn Secrets.add(edit self, entry: Str) {
-  claim @remember(entry), @include(old self), @is_incomplete == old @is_incomplete
+pub fn Secrets.add(edit self, take entry: List<Char>) {
+  claim (old entry).is_empty() or @has(old entry)
+  claim @include(old self), @is_incomplete == old @is_incomplete
   claim every other: List<Char> {
-    if @has(other) { (old self).has(other) or other == entry.char_list() }
+    if @has(other) { (old self).has(other) or other == old entry }
   }
 
-  @add_chars(entry.char_list())
+  if entry.is_empty() { return }
+  if entry.size < head_size {
+    @short_sizes.push_unique(entry.size)
+  } else {
+    @long_sizes.get_or_insert(entry[..head_size], []).push_unique(entry.size)
+  }
+
+  @entries.add(entry)
 }
 
 pub fn Secrets.add_all(edit self, other: Secrets) {
   claim @include(old self), @include(other)
 
-  for entry in other.entries { @add_chars(entry) }
+  for entry in other.entries { @add(entry) }
   if other.is_incomplete { @mark_incomplete() }
-}
-
-pub fn Secrets.add_chars(edit self, take chars: List<Char>) {
-  if chars.is_empty() { return }
-  if chars.size < head_size {
-    @short_sizes.push_unique(chars.size)
-  } else {
-    @long_sizes.get_or_insert(chars[..head_size], []).push_unique(chars.size)
-  }
-
-  @entries.add(chars)
 }
 
 // Some entries may be unknown, so from now on every text is masked whole.

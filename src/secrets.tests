@@ -1,6 +1,6 @@
 fn masked(text: Str, entries: [Str]) -> Text {
   var secrets = Secrets(), out = ""
-  for entry in entries { secrets.add(entry) }
+  for entry in entries { secrets.add(entry.char_list()) }
   for char in secrets.masked(text.char_list()) { out.push_char(char) }
   out
 }

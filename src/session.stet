@@ -104,9 +104,9 @@ pub spec fn has_digits_of(known: Secrets, entry: Str, shown: Prompt) -> Bool {
 }
 
 fn add_entry(edit known: Secrets, entry: Str) {
-  known.add(entry)
+  known.add(entry.char_list())
   echo = alphabet.shortest_echo(entry)
-  if echo != entry { known.add(echo) }
+  if echo != entry { known.add(echo.char_list()) }
 }
 
 pub fn add_readings(edit known: Secrets, text: Str?, unfilled: Str?) {
@@ -118,7 +118,7 @@ fn add_digit_forms(edit known: Secrets, entry: Str, max_length: u8) {
   claim has_digit_forms(known, entry, max_length)
   claim known.include(old known), known.is_incomplete == old known.is_incomplete
 
-  for form in limits.digit_forms(entry, max_length) { known.add_chars(form) }
+  for form in limits.digit_forms(entry, max_length) { known.add(form) }
 }
 
 pub fn add_digits(edit known: Secrets, entry: Str, shown: Prompt) {
