@@ -119,7 +119,7 @@ fn from_padded_ucs2(bytes: [u8]) -> Text {
   without_ucs2_padding(from_ucs2(whole))
 }
 
-fn without_ucs2_padding(text: Str) -> Str {
+pub fn without_ucs2_padding(text: Str) -> Str {
   var rest = text
   while rest.strip_suffix(ucs2_padding) is some(shorter) { rest = shorter }
   rest
@@ -170,20 +170,13 @@ pub fn read_text(bytes: [u8]) -> Text {
   }
 }
 
-// Some phones fill seven spare bits with zeros, which can't be told from a last @. If the text may
-// have been filled that way, this returns it without that @.
-pub fn read_unfilled_text(bytes: [u8]) -> Text? {
-  if coding_of(try bytes.first()) != Coding.packed or possible_fill(bytes[1..]) != 0 { return none }
-  read_text(bytes).trim_suffix("@")
+// Some phones fill seven spare bits with zeros, which can't be told from a last @.
+pub fn may_be_filled_with_zeros(bytes: [u8]) -> Bool {
+  code = bytes.first() else return false
+  coding_of(code) == Coding.packed and possible_fill(bytes[1..]) == 0
 }
 
 pub fn write_text(text: Str) -> List<u8> {
   if to_gsm(text) is some(codes) { return concat([[Coding.gsm.code], codes]) }
   concat([[Coding.ucs2.code], to_ucs2(text)])
-}
-
-// What may be left of an entry that the SIM repeats at the end of a text. Packed text can lose a
-// last carriage return as fill, and a label loses its padding.
-pub fn shortest_echo(entry: Str) -> Str {
-  entry.strip_suffix("\r") else without_ucs2_padding(entry)
 }

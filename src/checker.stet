@@ -1,10 +1,10 @@
 // Checks the dialogue in a trace against a script, and reports where they differ.
 import ./comparison
 import ./decoder
+import ./entries
 import ./problem { Fault }
 import ./rehearsal
 import ./secrets { Secrets }
-import ./session
 import ./transcript { Step }
 
 pub type Side = script | trace
@@ -20,16 +20,18 @@ pub type Report { differences: List<Difference>, matched: Size, has_parted: Bool
 
 pub fn Report.has_passed(self) -> Bool { @differences.is_empty() }
 
+fn max_digits_before(steps: [Step], at: Size) -> u8? {
+  some(:shown(asked)) = steps.get(at - 1)?.event else return none
+  entries.max_digits_at(asked)
+}
+
 // An entry that's paired with a hidden one counts as hidden too.
 fn hide_if_paired(edit known: Secrets, steps: [Step], others: [Step], at: Size) {
   claim known.include(old known), hides_if_paired(known, steps, others, at)
 
-  if steps.get(at)?.event is some(:answered(:entered(text, unfilled)))
+  if steps.get(at)?.event is some(:answered(:entered(entry)))
       and others.get(at)?.event is some(:answered(:entered_hidden)) {
-    session.add_readings(edit known, text, unfilled)
-    if steps.get(at - 1)?.event is some(:shown(asked)) {
-      session.add_digits(edit known, text, asked)
-    }
+    entry.hide(edit known, max_digits_before(steps, at))
   }
 }
 
@@ -39,12 +41,11 @@ spec fn all_match(expected: [Step], found: [Step]) -> Bool {
 }
 
 spec fn hides_if_paired(known: Secrets, steps: [Step], others: [Step], at: Int) -> Bool {
-  if steps.get(at)?.event is some(:answered(:entered(text, unfilled)))
+  if steps.get(at)?.event is some(:answered(:entered(entry)))
       and others.get(at)?.event is some(:answered(:entered_hidden)) {
-    known.remember(text)
-      and known.remember(unfilled else "")
+    entries.is_remembered(entry, known)
       and if steps.get(at - 1)?.event is some(:shown(asked)) {
-        session.has_digits_of(known, text, asked)
+        entries.has_digits_of(known, entry.text, asked)
       }
   }
 }

@@ -48,8 +48,9 @@ fn compare_prompts(expected: Prompt, found: Prompt) -> Verdict {
 fn compare_answers(expected: Answer, found: Answer, omits_label: Bool) -> Verdict {
   match expected {
     :selected(item) if found is :selected(other) => compare_items(item, other, omits_label)
-    :entered(text, _) if found is :entered(other, _) => matches_if(wildcard.matches(text, other))
-    :entered(_, _) | :entered_hidden if found is :entered(_, _) | :entered_hidden => :matches
+    :entered(entry) if found is :entered(other) =>
+      matches_if(wildcard.matches(entry.text, other.text))
+    :entered(_) | :entered_hidden if found is :entered(_) | :entered_hidden => :matches
     :ok | :declined(_) if found == expected => :matches
     else => :parts
   }

@@ -1,5 +1,6 @@
 // Turns a trace into its dialogue.
 import ./dialogue { Event }
+import ./entries { is_remembered }
 import ./exchange { Exchange, Instruction }
 import ./joiner { Command, Joiner }
 import ./limits { Limit }
@@ -7,7 +8,7 @@ import ./problem { Fault, Problem }
 import ./prompt { Fetched }
 import ./response { Response }
 import ./secrets { Secrets }
-import ./session { Session, is_remembered }
+import ./session { Session }
 import ./trace { Lines }
 import ./transcript { Transcript }
 
@@ -41,7 +42,7 @@ fn instruction_of(command: Command) -> Instruction? {
 // gets none, since they would tell its length and its characters.
 fn breaches(open: Fetched?, given: Response, lines: Lines) -> List<Event> {
   some(:question(question)) = open?.prompt else return []
-  entry = given.text else return []
+  entry = given.entry?.text else return []
   if question.is_hidden or given.declined is not none { return [] }
   limits.broken_by(entry, question).map(limit => Event.broke(lines, limit, entry))
 }
@@ -127,7 +128,7 @@ spec fn sends_breach(command: Command, open: Fetched?, limit: Limit, entry: Text
     and command.ending is not :refused(_)
     and response.read(command.sent, is_prompt_hidden: false) returns (_, given)
     and given.declined is none
-    and given.text == entry
+    and given.entry?.text == entry
     and open?.prompt is some(:question(question))
     and not question.is_hidden
     and limits.breaks(entry.char_list(), question, limit)
@@ -218,16 +219,16 @@ fn Decoder.apply(edit self, command: Command, lines: Lines) {
   // A hidden entry is remembered, whatever its command is and however that ends. One that can't be
   // read stops the decoding, or else leaves a fragment that has to be sent again.
   claim if response.read(command.sent, was_hidden) returns (details, given) {
-    if (old @session).hides_entry(details) { is_remembered(given, @session.secrets) }
+    if (old @session).hides_entry(details) { is_remembered(given.entry, @session.secrets) }
   } else {
     if command.instruction == 0x14 and was_hidden { has_unreadable_entry }
   }
 
   claim if response.read(command.sent, was_hidden) returns (details, given)
       and (old @session).hides_entry(details)
-      and given.text is some(entry)
+      and given.entry is some(entry)
       and old @session.open is some(open) {
-    session.has_digits_of(@session.secrets, entry, open.prompt)
+    entries.has_digits_of(@session.secrets, entry.text, open.prompt)
   }
 
   claim if has_unreadable_entry and not may_be_resent { fails }
@@ -253,7 +254,7 @@ fn Decoder.apply(edit self, command: Command, lines: Lines) {
 // If the command is a response whose details say that it's hidden, its entry is remembered.
 spec fn has_entry_of(known: Secrets, command: Command) -> Bool {
   if response.read(command.sent) returns (details, given) and details.say_hidden() {
-    is_remembered(given, known)
+    is_remembered(given.entry, known)
   }
 }
 
@@ -313,7 +314,7 @@ fn Decoder.add(edit self, pair: Exchange, at: Lines) {
       joined is some(command)
         and earlier.sent.is_prefix_of(command.sent)
         and response.read(command.sent, was_hidden) returns (_, given)
-        and is_remembered(given, @session.secrets)
+        and is_remembered(given.entry, @session.secrets)
     }
   }
 

@@ -114,7 +114,7 @@ fn answer_text(answer: Answer, known: Secrets) -> Text {
   match answer {
     :ok => "ok"
     :selected(item) => "select {item_text(item, known)}"
-    :entered(text, _) => "enter {quoted(text, known)}"
+    :entered(entry) => "enter {quoted(entry.text, known)}"
     :entered_hidden => "enter {secrets.mask}"
     :declined(reason) => reason.name
   }
@@ -186,13 +186,16 @@ pub spec fn is_coherent(events: [Event]) -> Bool {
     :shown(_) => screen is none
     :opened(item) => screen is none and main_menu_after(earlier).has(item)
     :answered(:selected(item)) => screen is some(:menu(menu)) and menu.items.has(item)
-    :answered(:entered(_, _)) => screen is some(:other(0x22, _))
+    :answered(:entered(_)) => screen is some(:other(0x22, _))
       or (screen is some(:question(question)) and not question.is_hidden)
     :answered(:entered_hidden) => screen is some(:question(question)) and question.is_hidden
     :answered(:ok) => screen is some(:main_menu(_) | :notice(_) | :other(_, _))
     :answered(:declined(_)) => screen is not none
-    :broke(_, _, entry) =>
-      earlier.last() is some(:answered(:entered(text, _)) | :broke(_, _, text)) and text == entry
+    :broke(_, _, entry) => match earlier.last() {
+      some(:answered(:entered(given))) => given.text == entry
+      some(:broke(_, _, text)) => text == entry
+      else => false
+    }
     :started | :command(_, _) | :refused(_, _, _) | :skipped(_) | :texts_withheld => true
   }
 }

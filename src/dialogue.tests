@@ -1,3 +1,5 @@
+import ./entries { Entry }
+
 fn printed(event: Event, pin: Str = "4821") -> Text {
   var known = Secrets()
   known.add(pin.char_list())
@@ -23,7 +25,7 @@ test "every text of every event is masked" {
   expect printed(:shown(:question(question))) == `SIM:   ask "****?" hidden digits 4-6`
   expect printed(:shown(:other(0x1a, "4821"))) == `SIM:   command 1A "****"`
   expect printed(:answered(:selected(item))) == `Phone: select 7 "a****"`
-  expect printed(:answered(:entered("4821", none))) == `Phone: enter "****"`
+  expect printed(:answered(:entered(Entry { text: "4821" }))) == `Phone: enter "****"`
   expect printed(:answered(:entered_hidden)) == "Phone: enter ****"
   expect printed(:opened(item)) == `Phone: open 7 "a****"`
 }

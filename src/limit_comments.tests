@@ -1,11 +1,12 @@
 // The comments on an entry that breaks its limits: against a model, and where they meet the
 // masking.
 import ./dialogue { Event }
+import ./entries { Entry }
 import ./helpers { checked, decoded, encoded, withheld }
 import ./secrets { Secrets }
 
 fn asking(limits: Str, entry: Str) -> Text {
-  "SIM: ask \"\" {limits}\n{Event.answered(:entered(entry, none)).text(Secrets())}\n"
+  "SIM: ask \"\" {limits}\n{Event.answered(:entered(Entry { text: entry })).text(Secrets())}\n"
 }
 
 // What's printed for a visible entry, if the PIN is only entered later.

@@ -4,9 +4,6 @@ import ./prompt { Question }
 // As a question's greatest length, this means that there's none.
 pub const unlimited: u8 = 255
 
-// Masking fewer of a PIN's digits than this would hide too many other numbers.
-const fewest_masked_digits = 4
-
 pub type Limit = least(u8) | most(u8) | digits
 
 fn is_on_keypad(char: Char) -> Bool { char is '0'..='9' | '*' | '#' | '+' }
@@ -42,12 +39,4 @@ pub fn broken_by(entry: Str, question: Question) -> List<Limit> {
 
   if question.is_digits_only and not chars.all(is_on_keypad) { broken.push(:digits) }
   broken
-}
-
-// What a SIM may keep of a PIN at a `digits` question: its digits, and as many of them as fit.
-pub fn digit_forms(entry: Str, max_length: u8) -> List<List<Char>> {
-  digits = entry.char_list().filter(char => char is '0'..='9')
-  if digits.size < fewest_masked_digits { return [] }
-  is_cut = max_length != unlimited and fewest_masked_digits <= max_length < digits.size
-  if is_cut { [copy digits[..max_length], digits] } else { [digits] }
 }

@@ -1,6 +1,7 @@
 // One-key questions, which are printed as `command 22`.
 import server/scenarios { CommandResult }
 import ./dialogue { Event }
+import ./entries { Entry }
 import ./helpers { checked, decoded, encoded, hex }
 import ./main { expect_check, expect_output }
 import ./problem { Fault }
@@ -145,7 +146,7 @@ test "any scripted one-key question and entry decode to themselves, and pass" (
   entry: Text?,
   buffer: Buffer,
 ) {
-  answer: Event = :answered(if entry is some(key) { :entered(key, none) } else { :ok })
+  answer: Event = :answered(if entry is some(key) { :entered(Entry { text: key }) } else { :ok })
   script = "{Event.shown(:other(0x22, text)).text(Secrets())}\n{answer.text(Secrets())}\n"
   expect decoded(encoded(script, buffer)) == script
   expect checked(script, encoded(script, buffer)) == "matched 2, differed 0\n"

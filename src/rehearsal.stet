@@ -1,5 +1,6 @@
 // Plays a script on a session, so that it's held to the same rules as a trace.
 import ./dialogue { Event }
+import ./entries { Entry }
 import ./problem { Fault, Problem }
 import ./prompt { Fetched, Item, Prompt }
 import ./response { Response }
@@ -17,7 +18,9 @@ pub fn response_to(shown: Prompt, action: Action) -> Response {
     :ok => Response {}
     :decline(reason) => Response { declined: reason }
     :select(choice) if shown is :menu(_) => Response { item_id: choice.id }
-    :enter(text) if shown is :question(_) or shown.is_one_key() => Response { text }
+    :enter(text) if shown is :question(_) or shown.is_one_key() => Response {
+      entry: Entry { text },
+    }
     :select(_) | :enter(_) => fail Problem.wrong_action
   }
 }
@@ -41,7 +44,7 @@ fn play(edit phone: Session, step: script.Step) -> Event {
   claim if (old phone).is_prompt_hidden() and step is :answer(:enter(entry)) {
     phone.secrets.remember(entry)
       and (old phone).open is some(open)
-      and session.has_digits_of(phone.secrets, entry, open.prompt)
+      and entries.has_digits_of(phone.secrets, entry, open.prompt)
   }
 
   match step {
@@ -71,7 +74,7 @@ spec fn stands_for(step: Step, line: script.Line) -> Bool {
     :answer(:select(choice)) =>
       step.event is :answered(:selected(item)) and is_choice(step, item, choice)
     :answer(:enter(text)) => step.event is :answered(:entered_hidden)
-      or (step.event is :answered(:entered(same, _)) and same == text)
+      or (step.event is :answered(:entered(entry)) and entry.text == text)
     :answer(:ok) => step.event is :answered(:ok)
     :answer(:decline(reason)) => step.event == :answered(:declined(reason))
   }
@@ -84,7 +87,7 @@ spec fn has_every_entry(known: Secrets, lines: [script.Line]) -> Bool {
         and shown is :question(question)
         and question.is_hidden
         and lines[at].step is :answer(:enter(entry)) {
-      known.remember(entry) and session.has_digits_of(known, entry, shown)
+      known.remember(entry) and entries.has_digits_of(known, entry, shown)
     }
   }
 }

@@ -1,5 +1,6 @@
 // What the phone tells the SIM: its response to a prompt, or a selection from the main menu.
 import ./alphabet
+import ./entries { Entry }
 import ./fields { Fields, Tag }
 import ./problem { Problem }
 import ./prompt { Details, Kind }
@@ -19,12 +20,7 @@ pub table Reason | code: u8 {
   unable         | 0x20
 }
 
-pub data Response {
-  declined: Reason? = none,
-  item_id: u8? = none,
-  text: Text? = none,
-  unfilled_text: Text? = none,  // The text's other reading, if it may end in a fill of zeros.
-}
+pub data Response { declined: Reason? = none, item_id: u8? = none, entry: Entry? = none }
 
 fn read_reason(found: Fields) -> Reason? {
   some([code, ..]) = found.one(:outcome) else fail Problem.no_outcome
@@ -37,16 +33,15 @@ fn read_item_id(found: Fields) -> u8? {
   id
 }
 
-// Returns the text and its other reading. At a hidden prompt, the details don't change how it's
-// read, since they may be a PIN's that were damaged.
-fn read_entry(found: Fields, details: Details, is_prompt_hidden: Bool) -> (Text?, Text?) {
-  if not is_prompt_hidden and details.is_plain_command() { return (none, none) }
+// At a hidden prompt, the details don't change how the entry is read, since they may be a PIN's
+// that were damaged.
+fn read_entry(found: Fields, details: Details, is_prompt_hidden: Bool) -> Entry? {
+  if not is_prompt_hidden and details.is_plain_command() { return none }
   is_yes_no = not is_prompt_hidden and details.is_yes_no()
-  match found.one(:text) {
-    some([0x04, 0x00]) if is_yes_no => ("no", none)
-    some([0x04, 0x01]) if is_yes_no => ("yes", none)
-    some(value) => (alphabet.read_text(value), alphabet.read_unfilled_text(value))
-    none => (none, none)
+  match try found.one(:text) {
+    [0x04, 0x00] if is_yes_no => Entry { text: "no" }
+    [0x04, 0x01] if is_yes_no => Entry { text: "yes" }
+    value => entries.read(value)
   }
 }
 
@@ -54,9 +49,9 @@ fn read_entry(found: Fields, details: Details, is_prompt_hidden: Bool) -> (Text?
 pub fn read(bytes: [u8], is_prompt_hidden: Bool = true) -> (Details, Response) {
   found = fields.read(bytes)
   details = prompt.read_details(found)
-  (text, unfilled_text) = read_entry(found, details, is_prompt_hidden)
+  entry = read_entry(found, details, is_prompt_hidden)
   declined = read_reason(found)
-  (details, Response { declined, item_id: read_item_id(found), text, unfilled_text })
+  (details, Response { declined, item_id: read_item_id(found), entry })
 }
 
 // The questions that a malformed response seems to answer, going by the fields that can be read.
@@ -82,7 +77,7 @@ pub fn write(details: Details, response: Response) -> List<u8> {
   fields.write_devices(edit out, :phone, :sim)
   Tag.outcome.write(edit out, [response.declined?.code else success])
   if response.item_id is some(id) { Tag.item_id.write(edit out, [id]) }
-  if response.text is some(text) { Tag.text.write(edit out, alphabet.write_text(text)) }
+  if response.entry is some(entry) { Tag.text.write(edit out, alphabet.write_text(entry.text)) }
   out
 }
 

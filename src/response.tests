@@ -3,7 +3,7 @@ import ./helpers { hex }
 test "a response has the prompt's details, a result, and perhaps an item or a text" {
   expect read(hex("8103052400 82028281 830100 900102"))
     == (Details { number: 5, kind: 0x24, qualifier: 0 }, Response { item_id: 2 })
-  expect read(hex("8103052300 830104 8D03043530")).1 == Response { text: "50" }
+  expect read(hex("8103052300 830104 8D03043530")).1 == Response { entry: Entry { text: "50" } }
   expect read(hex("8103052300 830111")).1 == Response { declined: :back }
   expect read(hex("8103052300 83023A01")).1 == Response { declined: :unable }
 }
@@ -37,6 +37,7 @@ test "only a menu selection opens an item" {
 }
 
 test "any response reads back as it was written" (details: Details, response: Response, id: u8) {
-  expect read(write(details, response)) == (details, Response { ..response, unfilled_text: none })
+  entry = response.entry.map(given => Entry { text: given.text })
+  expect read(write(details, response)) == (details, Response { ..response, entry })
   expect read_selection(write_selection(id)) == id
 }

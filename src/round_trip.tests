@@ -2,6 +2,7 @@
 // to expect is written out here, without the program's printer, masking or session.
 import ./dialogue { Event }
 import ./encoder
+import ./entries { Entry }
 import ./exchange { Exchange, Reply, Request }
 import ./helpers { UnpaddedPrompt, checked, decoded, encoded }
 import ./prompt
@@ -131,7 +132,7 @@ test "any prompt and entries pass against their script, and against their decode
   around: Text,
   buffer: Buffer,
 ) {
-  entries = [pin, around + pin + around].map(text => Event.answered(:entered(text, none)))
+  entries = [pin, around + pin + around].map(text => Event.answered(:entered(Entry { text })))
   script = "SIM: ask \"\" hidden 0-9\n{entries[0].text(Secrets())}\n"
     + "SIM: ask \"\" 0-9\n{entries[1].text(Secrets())}\n"
     + Event.shown(shown).text(Secrets())

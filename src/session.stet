@@ -1,5 +1,6 @@
 // What the phone knows as a dialogue goes on: its main menu, and the prompt that's on its screen.
-import ./alphabet
+// It also decides which entries are hidden, and keeps their secrets.
+import ./entries { Entry, has_digits_of, is_remembered }
 import ./limits
 import ./problem { Problem }
 import ./prompt { Details, Fetched, Item, Items, Prompt }
@@ -7,12 +8,7 @@ import ./response { Reason, Response }
 import ./secrets { Secrets }
 
 // What the customer did about a prompt.
-pub type Answer =
-  | ok
-  | selected(Item)
-  | entered(Text, unfilled: Text?)  // Its other reading is kept in case `check` has to hide it.
-  | entered_hidden
-  | declined(Reason)
+pub type Answer = ok | selected(Item) | entered(Entry) | entered_hidden | declined(Reason)
 
 pub type Session {
   pub readonly main_menu: Items = [],
@@ -36,21 +32,25 @@ fn resolve(shown: Prompt, response: Response) -> Answer {
   match shown {
     :menu(menu) => :selected(find_item(menu.items, response.item_id else fail Problem.no_selection))
     :question(question) => {
-      text = response.text else fail Problem.no_entry
-      if question.is_hidden { :entered_hidden } else { :entered(text, response.unfilled_text) }
+      entry = response.entry else fail Problem.no_entry
+      if question.is_hidden { :entered_hidden } else { :entered(entry) }
     }
-    :other(_, _) if shown.is_one_key() and response.text is some(text) =>
-      :entered(text, response.unfilled_text)
+    :other(_, _) if shown.is_one_key() and response.entry is some(entry) => :entered(entry)
     :main_menu(_) | :notice(_) | :other(_, _) => :ok
   }
 }
 
 // The answer to a hidden prompt tells nothing about the entry, not even its length.
-pub proof fn hidden_entries_look_alike(shown: Prompt, response: Response, one: Text, other: Text) {
+pub proof fn hidden_entries_look_alike(
+  shown: Prompt,
+  response: Response,
+  one: Entry,
+  other: Entry,
+) {
   require shown.is_hidden()
 
-  claim resolve(shown, Response { ..response, text: one })
-    == resolve(shown, Response { ..response, text: other })
+  claim resolve(shown, Response { ..response, entry: one })
+    == resolve(shown, Response { ..response, entry: other })
 }
 
 // The phone has been switched on, and has forgotten its menu. What was secret stays secret.
@@ -85,86 +85,41 @@ pub spec fn Session.hides_entry(self, details: Details) -> Bool {
   @is_prompt_hidden() or details.say_hidden()
 }
 
-// Whether each reading of the response's entry is a secret.
-pub spec fn is_remembered(response: Response, known: Secrets) -> Bool {
-  known.remember(response.text else "") and known.remember(response.unfilled_text else "")
-}
-
-// Whether the entry's digits are a secret, both whole and cut, wherever that leaves at least four.
-spec fn has_digit_forms(known: Secrets, entry: Str, most: u8) -> Bool {
-  digits = entry.char_list().filter(char => char is '0'..='9')
-  (digits.size < 4 or known.has(digits))
-    and if 4 <= most < 255 and most < digits.size { known.has(digits[..most]) }
-}
-
-pub spec fn has_digits_of(known: Secrets, entry: Str, shown: Prompt) -> Bool {
-  if shown is :question(question) and question.is_digits_only {
-    has_digit_forms(known, entry, question.max_length)
-  }
-}
-
-fn add_entry(edit known: Secrets, entry: Str) {
-  known.add(entry.char_list())
-  echo = alphabet.shortest_echo(entry)
-  if echo != entry { known.add(echo.char_list()) }
-}
-
-pub fn add_readings(edit known: Secrets, text: Str?, unfilled: Str?) {
-  if text is some(entry) { add_entry(edit known, entry) }
-  if unfilled is some(entry) { add_entry(edit known, entry) }
-}
-
-fn add_digit_forms(edit known: Secrets, entry: Str, max_length: u8) {
-  claim has_digit_forms(known, entry, max_length)
-  claim known.include(old known), known.is_incomplete == old known.is_incomplete
-
-  for form in limits.digit_forms(entry, max_length) { known.add(form) }
-}
-
-pub fn add_digits(edit known: Secrets, entry: Str, shown: Prompt) {
-  if shown is :question(question) and question.is_digits_only {
-    add_digit_forms(edit known, entry, question.max_length)
-  }
-}
-
 // Remembers a hidden entry, so that it's masked elsewhere, and leaves the prompt open. Either the
 // prompt or the response may have been damaged, so it's enough that one of them says it's hidden.
 pub fn Session.note_entry(edit self, details: Details, response: Response) {
   claim @shows_same_as(old self), @secrets.include(old @secrets)
   claim @secrets.is_incomplete == old @secrets.is_incomplete
-  claim if (old self).hides_entry(details)
-      and (response.text else response.unfilled_text) is not none {
-    is_remembered(response, @secrets)
-      and if response.text is some(entry) and @open is some(open) {
-        has_digits_of(@secrets, entry, open.prompt)
-      }
+  claim if (old self).hides_entry(details) and response.entry is some(entry) {
+    is_remembered(entry, @secrets)
+      and if @open is some(open) { has_digits_of(@secrets, entry.text, open.prompt) }
   } else {
     identical(@secrets, old @secrets)
   }
 
   if not (@is_prompt_hidden() or details.is_hidden()) { return }
-  add_readings(edit @secrets, response.text, response.unfilled_text)
-  entry = response.text else return
-  if @open is some(open) { add_digits(edit @secrets, entry, open.prompt) }
+  entry = response.entry else return
+  max_digits = if @open is some(open) { entries.max_digits_at(open.prompt) } else { none }
+  entry.hide(edit @secrets, max_digits)
 
   // A response that's late or damaged also goes by the question that its details name.
   if @open?.details != details and details.is_digits_only() {
-    add_digit_forms(edit @secrets, entry, @max_lengths.get(details.number) else limits.unlimited)
+    entry.hide(edit @secrets, @max_lengths.get(details.number) else limits.unlimited)
   }
 }
 
 // Answers the open prompt, which closes it.
 pub fn Session.answer(edit self, details: Details, response: Response) -> Answer {
   // A hidden entry becomes a secret even if its response is faulty, and no secret is forgotten.
-  claim if (old self).hides_entry(details) { is_remembered(response, @secrets) }
+  claim if (old self).hides_entry(details) { is_remembered(response.entry, @secrets) }
   claim @secrets.include(old @secrets)
   claim if (old self).hides_entry(details)
-      and response.text is some(entry)
+      and response.entry is some(entry)
       and old @open is some(open) {
-    has_digits_of(@secrets, entry, open.prompt)
+    has_digits_of(@secrets, entry.text, open.prompt)
   }
 
-  claim if succeeds and result is :entered(_, _) { not (old self).is_prompt_hidden() }
+  claim if succeeds and result is :entered(_) { not (old self).is_prompt_hidden() }
 
   // A selection is the item with that number in the open menu, and each such item can be selected.
   claim if succeeds and result is :selected(item) {

@@ -35,9 +35,11 @@ test "a main menu lasts until the phone accepts another, or restarts" {
 
 test "only a hidden entry becomes a secret, even if the customer then goes back" {
   var session = Session()
-  expect session.ask(question(false), Response { text: "50" }) == :entered("50", none)
-  expect session.ask(question(true), Response { text: "12" }) == :entered_hidden
-  expect session.ask(question(true), Response { text: "34", declined: :back }) == :declined(:back)
+  expect session.ask(question(false), Response { entry: Entry { text: "50" } })
+    == :entered(Entry { text: "50" })
+  expect session.ask(question(true), Response { entry: Entry { text: "12" } }) == :entered_hidden
+  expect session.ask(question(true), Response { entry: Entry { text: "34" }, declined: :back })
+    == :declined(:back)
   expect session.secrets.masked("50 12 34".char_list()) == "50 **** ****".char_list()
 }
 

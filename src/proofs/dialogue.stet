@@ -41,7 +41,7 @@ pub spec fn events_alike(one: Event, other: Event, known: Secrets) -> Bool {
   match one {
     :shown(a) => other is :shown(b) and prompts_alike(a, b, known)
     :answered(:selected(a)) => other is :answered(:selected(b)) and items_alike(a, b, known)
-    :answered(:entered(a, _)) => other is :answered(:entered(b, _)) and texts_alike(a, b, known)
+    :answered(:entered(a)) => other is :answered(:entered(b)) and texts_alike(a.text, b.text, known)
     :opened(a) => other is :opened(b) and items_alike(a, b, known)
     :broke(lines, limit, a) => other is :broke(other_lines, other_limit, b)
       and lines == other_lines
@@ -75,8 +75,8 @@ pub proof fn comments_change_nothing(events: [Event], comments: [Event]) {
   require is_coherent(events)
   require every comment in comments {
     comment is :broke(_, _, entry)
-      and events.last() is some(:answered(:entered(text, _)))
-      and text == entry
+      and events.last() is some(:answered(:entered(given)))
+      and given.text == entry
   }
 
   claim is_coherent(events + comments)
