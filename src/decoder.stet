@@ -9,14 +9,9 @@ import ./prompt { Fetched }
 import ./response { Response }
 import ./secrets { Secrets }
 import ./session { Session }
+import ./strays { Lookout, seems_hidden }
 import ./trace { Lines }
 import ./transcript { Transcript }
-
-// The data of a refused response to a hidden prompt, if it can't be read. It may be just the start
-// of a chain, so it's only a fault if the phone doesn't send it again with the rest.
-data Fragment { line: Int, sent: List<u8> }
-
-fn Fragment.fault(self) -> Fault { Fault { line: @line, problem: :unreadable_entry } }
 
 type Decoder {
   joiner: Joiner = Joiner(),
@@ -24,19 +19,15 @@ type Decoder {
   events: List<Event> = [],
   first_line: Int = 0,        // Where the latest command began.
   pending_line: Int? = none,  // Where the SIM announced a prompt that hasn't been fetched yet.
-  fragment: Fragment? = none,
+  lookout: Lookout = Lookout(),
 }
   claim not @session.secrets.is_incomplete
-  claim @fragment is none or @session.is_prompt_hidden()
+  claim @lookout.fragment is none or @session.is_prompt_hidden()
 
   // The session is always what a reader of the events would expect.
   claim dialogue.is_coherent(@events)
   claim @session.open?.prompt == dialogue.on_screen(@events)
   claim @session.main_menu == dialogue.main_menu_after(@events)
-
-fn instruction_of(command: Command) -> Instruction? {
-  Instruction.all.first_where(known => known.code == command.instruction)
-}
 
 // A comment for each limit of the open question that this response's entry breaks. A hidden entry
 // gets none, since they would tell its length and its characters.
@@ -49,7 +40,7 @@ fn breaches(open: Fetched?, given: Response, lines: Lines) -> List<Event> {
 
 // The SIM carried out this command.
 fn Decoder.accept(edit self, instruction: Instruction?, command: Command, lines: Lines) {
-  proved require @fragment is none
+  proved require @lookout.fragment is none
     or instruction is not some(:terminal_profile | :terminal_response)
 
   match instruction {
@@ -85,42 +76,6 @@ fn Decoder.accept(edit self, instruction: Instruction?, command: Command, lines:
   if command.ending is :prompt_pending { @pending_line = lines.last }
 }
 
-// Whether a command that can't be read as a response still seems to be one with a hidden entry.
-fn seems_hidden(command: Command, is_prompt_hidden: Bool) -> Bool {
-  (is_prompt_hidden and command.instruction == Instruction.terminal_response.code)
-    or response.questions_named(command.sent).any(named => is_prompt_hidden or named.is_hidden())
-}
-
-// A command that answers no prompt may still hold an entry that the SIM has seen and might repeat:
-// it may be a response that was refused, or one whose instruction is damaged.
-fn Decoder.look_for_entry(edit self, command: Command, line: Int) {
-  (details, given) = response.read(command.sent, @session.is_prompt_hidden()) catch _ {
-    is_response = command.instruction == Instruction.terminal_response.code
-    if is_response and command.ending is :refused(_) and @session.is_prompt_hidden() {
-      if @fragment is none { @fragment = Fragment { line, sent: command.sent } }
-    } else if seems_hidden(command, @session.is_prompt_hidden()) {
-      fail Problem.unreadable_entry
-    }
-
-    return
-  }
-
-  @session.note_entry(details, given)
-}
-
-// Drops the fragment if this command sends it again, and fails if the phone has given up on it.
-fn Decoder.check_resend(edit self, command: Command) {
-  fragment = @fragment else return
-  is_refused = command.ending is :refused(_)
-  match instruction_of(command) {
-    some(:terminal_response) if command.sent.starts_with(fragment.sent) => @fragment = none
-    some(:terminal_response) if is_refused and fragment.sent.starts_with(command.sent) => {}
-    some(:terminal_response) => fail fragment.fault()
-    some(:terminal_profile | :fetch) if not is_refused => fail fragment.fault()
-    else => {}
-  }
-}
-
 // Whether the SIM accepted this entry in answer to a visible question, one of whose limits it
 // breaks.
 spec fn sends_breach(command: Command, open: Fetched?, limit: Limit, entry: Text) -> Bool {
@@ -136,7 +91,7 @@ spec fn sends_breach(command: Command, open: Fetched?, limit: Limit, entry: Text
 
 // The claims give instructions by their codes in README.md, and not by the program's table.
 fn Decoder.apply(edit self, command: Command, lines: Lines) {
-  proved require @fragment is none
+  proved require @lookout.fragment is none
     or command.ending is :refused(_)
     or command.instruction is not (0x10 | 0x14)
 
@@ -232,21 +187,24 @@ fn Decoder.apply(edit self, command: Command, lines: Lines) {
   }
 
   claim if has_unreadable_entry and not may_be_resent { fails }
-  claim if has_unreadable_entry and may_be_resent and old @fragment is none {
-    @fragment is some(kept) and kept.sent == command.sent
+  claim if has_unreadable_entry and may_be_resent and old @lookout.fragment is none {
+    @lookout.fragment is some(kept) and kept.sent == command.sent
   } else {
-    @fragment == old @fragment
+    @lookout.fragment == old @lookout.fragment
   }
 
   claim @session.secrets.include(old @session.secrets)
 
-  instruction = instruction_of(command)
+  instruction = command.known_instruction()
   @events.push(:command(lines, instruction))
   if command.ending is :refused(status) {
     @events.push(:refused(lines, instruction, status))
-    @look_for_entry(command, lines.first)
+    @lookout.inspect(edit @session, command, lines.first)
   } else {
-    if instruction != Instruction.terminal_response { @look_for_entry(command, lines.first) }
+    if instruction != Instruction.terminal_response {
+      @lookout.inspect(edit @session, command, lines.first)
+    }
+
     @accept(instruction, command, lines)
   }
 }
@@ -269,10 +227,6 @@ spec fn forgets_nothing(known: Secrets, events: [Event]) -> Bool {
   every Decoder.apply(applied, _, _) returned _ {
     known.include(applied.session.secrets) and applied.events.is_prefix_of(events)
   }
-}
-
-spec fn holds(fragment: Fragment?, sent: [u8]) -> Bool {
-  fragment is some(kept) and sent.is_prefix_of(kept.sent)
 }
 
 fn Decoder.add(edit self, pair: Exchange, at: Lines) {
@@ -304,12 +258,14 @@ fn Decoder.add(edit self, pair: Exchange, at: Lines) {
       if joined is some(command)
           and not (response.read(command.sent, was_hidden) returns _)
           and seems_hidden(command, was_hidden) {
-        holds(@fragment, command.sent)
+        @lookout.holds(command.sent)
       }
     }
   }
 
-  claim if succeeds and old @fragment is some(earlier) and not holds(@fragment, earlier.sent) {
+  claim if succeeds
+      and old @lookout.fragment is some(earlier)
+      and not @lookout.holds(earlier.sent) {
     any Joiner.add(_, _) returned joined {
       joined is some(command)
         and earlier.sent.is_prefix_of(command.sent)
@@ -325,7 +281,7 @@ fn Decoder.add(edit self, pair: Exchange, at: Lines) {
   if @joiner.is_between_commands() { @first_line = at.first }
   joined = @joiner.add(pair) catch problem { fail Fault { line: at.first, problem } }
   command = joined else return
-  @check_resend(command)
+  @lookout.check_resend(command)
   @apply(command, Lines { first: @first_line, last: at.last }) catch problem {
     fail Fault { line: @first_line, problem }
   }
@@ -333,7 +289,7 @@ fn Decoder.add(edit self, pair: Exchange, at: Lines) {
 
 fn Decoder.read(edit self, text: [u8]) {
   claim if succeeds {
-    Decoder.add never failed and @joiner.is_between_commands() and @fragment is none
+    Decoder.add never failed and @joiner.is_between_commands() and @lookout.fragment is none
   }
 
   claim if succeeds { has_every_entry(@session.secrets) }
@@ -344,7 +300,7 @@ fn Decoder.read(edit self, text: [u8]) {
     fail Fault { line: @first_line, problem: :unfinished_command }
   }
 
-  if @fragment is some(fragment) { fail fragment.fault() }
+  @lookout.check_end()
 }
 
 // The dialogue as far as the trace's first fault. The events aren't masked yet, so they're private.

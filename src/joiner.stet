@@ -7,6 +7,10 @@ pub type Ending = done | prompt_pending | refused(u16)
 
 pub data Command { instruction: u8, sent: List<u8>, received: List<u8>, ending: Ending }
 
+pub fn Command.known_instruction(self) -> Instruction? {
+  Instruction.all.first_where(known => known.code == @instruction)
+}
+
 // What the phone has to send next.
 type Due = new_command | next_part(Header) | get_response | retry(Header, u8)
 
