@@ -209,9 +209,12 @@ fn Decoder.apply(edit self, command: Command, lines: Lines) {
   }
 }
 
-// If the command is a response whose details say that it's hidden, its entry is remembered.
+// If the command is a response whose details say that it's hidden, its entry is remembered. It's
+// read as at a hidden prompt, where no text is skipped. With those details it reads the same at any
+// other, so this holds whichever prompt was open.
 spec fn has_entry_of(known: Secrets, command: Command) -> Bool {
-  if response.read(command.sent) returns (details, given) and details.say_hidden() {
+  if response.read(command.sent, is_prompt_hidden: true) returns (details, given)
+      and details.say_hidden() {
     is_remembered(given.entry, known)
   }
 }

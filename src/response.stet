@@ -46,7 +46,7 @@ fn read_entry(found: Fields, details: Details, is_prompt_hidden: Bool) -> Entry?
 }
 
 // Reads a TERMINAL RESPONSE. The details say which prompt it's for.
-pub fn read(bytes: [u8], is_prompt_hidden: Bool = true) -> (Details, Response) {
+pub fn read(bytes: [u8], is_prompt_hidden: Bool) -> (Details, Response) {
   found = fields.read(bytes)
   details = prompt.read_details(found)
   entry = read_entry(found, details, is_prompt_hidden)

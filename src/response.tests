@@ -1,11 +1,13 @@
 import ./helpers { hex }
 
+fn read_hex(text: Str) -> (Details, Response) { read(hex(text), is_prompt_hidden: true) }
+
 test "a response has the prompt's details, a result, and perhaps an item or a text" {
-  expect read(hex("8103052400 82028281 830100 900102"))
+  expect read_hex("8103052400 82028281 830100 900102")
     == (Details { number: 5, kind: 0x24, qualifier: 0 }, Response { item_id: 2 })
-  expect read(hex("8103052300 830104 8D03043530")).1 == Response { entry: Entry { text: "50" } }
-  expect read(hex("8103052300 830111")).1 == Response { declined: :back }
-  expect read(hex("8103052300 83023A01")).1 == Response { declined: :unable }
+  expect read_hex("8103052300 830104 8D03043530").1 == Response { entry: Entry { text: "50" } }
+  expect read_hex("8103052300 830111").1 == Response { declined: :back }
+  expect read_hex("8103052300 83023A01").1 == Response { declined: :unable }
 }
 
 test "every result means what README.md says" {
@@ -19,14 +21,14 @@ test "every result means what README.md says" {
       else => :unable
     }
 
-    expect read(hex("8103052100 8301 {code.hex(2)}")).1.declined == expected
+    expect read_hex("8103052100 8301 {code.hex(2)}").1.declined == expected
   }
 }
 
 test "a malformed response is refused" {
-  expect read(hex("830100")) fails :bad_details
-  expect read(hex("8103052400 8300")) fails :no_outcome
-  expect read(hex("8103052400 830100 90020102")) fails :bad_item_id
+  expect read_hex("830100") fails :bad_details
+  expect read_hex("8103052400 8300") fails :no_outcome
+  expect read_hex("8103052400 830100 90020102") fails :bad_item_id
 }
 
 test "only a menu selection opens an item" {
@@ -38,6 +40,7 @@ test "only a menu selection opens an item" {
 
 test "any response reads back as it was written" (details: Details, response: Response, id: u8) {
   entry = response.entry.map(given => Entry { text: given.text })
-  expect read(write(details, response)) == (details, Response { ..response, entry })
+  expect read(write(details, response), is_prompt_hidden: true)
+    == (details, Response { ..response, entry })
   expect read_selection(write_selection(id)) == id
 }
