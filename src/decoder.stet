@@ -4,6 +4,7 @@ import ./entries { is_remembered }
 import ./exchange { Exchange, Instruction }
 import ./joiner { Command, Joiner }
 import ./limits { Limit }
+import ./listing { Decoded }
 import ./problem { Fault, Problem }
 import ./prompt { Fetched }
 import ./response { Response }
@@ -306,33 +307,29 @@ fn Decoder.read(edit self, text: [u8]) {
   @lookout.check_end()
 }
 
-// The dialogue as far as the trace's first fault. The events aren't masked yet, so they're private.
-pub type Decoded { events: List<Event>, secrets: Secrets, pub readonly fault: Fault? }
-  claim dialogue.is_coherent(@events)
-
 // A text that has been read may hold an entry that hasn't, so none of them can be shown.
 fn Decoder.stopped_by(take self, fault: Fault) -> Decoded {
   var events = take @events, known = @session.secrets
   known.mark_incomplete()
   if events.any(event => event is :shown(_)) { events.push(:texts_withheld) }
-  Decoded { events, secrets: known, fault }
+  Decoded(events, known, fault)
 }
 
 // Nothing is printed until the whole trace is read, since a text may hold an entry that comes
 // later.
 pub fn decode(text: [u8]) -> Decoded {
   // Every text is masked whole exactly when the trace couldn't be read to its end.
-  claim result.secrets.is_incomplete == (Decoder.read failed _)
+  claim result.known().is_incomplete == (Decoder.read failed _)
   claim if Decoder.read failed _ { result.fault is not none }
 
   // Otherwise each command that was joined has given up its entry, and none has been forgotten.
-  claim result.secrets.is_incomplete or has_every_entry(result.secrets)
-  claim forgets_nothing(result.secrets, result.events)
+  claim result.known().is_incomplete or has_every_entry(result.known())
+  claim forgets_nothing(result.known(), result.unmasked())
 
   var decoder = Decoder {}
   decoder.read(text) catch found { return decoder.stopped_by(found) }
   fault = decoder.pending_line.map(line => Fault { line, problem: :never_fetched })
-  Decoded { events: take decoder.events, secrets: decoder.session.secrets, fault }
+  Decoded(take decoder.events, decoder.session.secrets, fault)
 }
 
 pub fn transcribe(text: [u8]) -> Transcript {
@@ -341,31 +338,10 @@ pub fn transcribe(text: [u8]) -> Transcript {
     input == text
       and succeeds == (whole.fault is none)
       and if succeeds {
-        result.steps.map(step => step.event) == whole.events.filter(event => event.is_step())
-          and identical(result.secrets, whole.secrets)
+        result.steps.map(step => step.event) == whole.unmasked().filter(event => event.is_step())
+          and identical(result.secrets, whole.known())
       }
   }
 
-  Decoded { events, secrets: known, fault } = decode(text)
-  if fault is some(found) { fail found }
-  Transcript { steps: transcript.steps_among(events), secrets: known }
-}
-
-// Each event in order, masked by the secrets of the whole trace.
-pub spec fn Decoded.listing(self, lists_commands: Bool) -> [u8] {
-  @events.flat_map(event => {
-    if (lists_commands or event is not :command(_, _)) and not event.is_withheld(@secrets) {
-      "{event.text(@secrets)}\n".bytes
-    } else {
-      []
-    }
-  })
-}
-
-pub fn Decoded.print<E>(self, lists_commands: Bool, add: fn(Str) fails E) {
-  for event in @events {
-    if (lists_commands or event is not :command(_, _)) and not event.is_withheld(@secrets) {
-      add("{event.text(@secrets)}\n")
-    }
-  }
+  decode(text).into_transcript()
 }

@@ -6,8 +6,9 @@ import cli
 import io
 import system
 import ./checker { FileFault, Report }
-import ./decoder { Decoded }
+import ./decoder
 import ./encoder
+import ./listing { Decoded }
 import ./problem { Fault }
 import ./splitter { Buffer }
 import ./trace
