@@ -3,11 +3,11 @@ import ./dialogue { Event }
 import ./entries { is_remembered }
 import ./exchange { Exchange, Instruction }
 import ./joiner { Command, Joiner }
-import ./limits { Limit }
+import ./limit_comments
 import ./listing { Decoded }
 import ./problem { Fault, Problem }
-import ./prompt { Fetched }
-import ./response { Response }
+import ./prompt
+import ./response
 import ./secrets { Secrets }
 import ./session { Session }
 import ./strays { Lookout, seems_hidden }
@@ -30,15 +30,6 @@ type Decoder {
   claim @session.open?.prompt == dialogue.on_screen(@events)
   claim @session.main_menu == dialogue.main_menu_after(@events)
 
-// A comment for each limit of the open question that this response's entry breaks. A hidden entry
-// gets none, since they would tell its length and its characters.
-fn breaches(open: Fetched?, given: Response, lines: Lines) -> List<Event> {
-  some(:question(question)) = open?.prompt else return []
-  entry = given.entry?.text else return []
-  if question.is_hidden or given.declined is not none { return [] }
-  limits.broken_by(entry, question).map(limit => Event.broke(lines, limit, entry))
-}
-
 // The SIM carried out this command.
 fn Decoder.accept(edit self, instruction: Instruction?, command: Command, lines: Lines) {
   proved require @lookout.fragment is none
@@ -58,7 +49,7 @@ fn Decoder.accept(edit self, instruction: Instruction?, command: Command, lines:
     }
     some(:terminal_response) => {
       (details, given) = response.read(command.sent, @session.is_prompt_hidden())
-      comments = breaches(@session.open, given, lines)
+      comments = limit_comments.on_response(@session.open, given, lines)
       answer = @session.answer(details, given)
       @events.push(:answered(answer))
       proof dialogue.comments_change_nothing(@events, comments)
@@ -75,19 +66,6 @@ fn Decoder.accept(edit self, instruction: Instruction?, command: Command, lines:
   }
 
   if command.ending is :prompt_pending { @pending_line = lines.last }
-}
-
-// Whether the SIM accepted this entry in answer to a visible question, one of whose limits it
-// breaks.
-spec fn sends_breach(command: Command, open: Fetched?, limit: Limit, entry: Text) -> Bool {
-  command.instruction == 0x14
-    and command.ending is not :refused(_)
-    and response.read(command.sent, is_prompt_hidden: false) returns (_, given)
-    and given.declined is none
-    and given.entry?.text == entry
-    and open?.prompt is some(:question(question))
-    and not question.is_hidden
-    and limits.breaks(entry.char_list(), question, limit)
 }
 
 // The claims give instructions by their codes in README.md, and not by the program's table.
@@ -154,14 +132,7 @@ fn Decoder.apply(edit self, command: Command, lines: Lines) {
 
   // It adds just the comments on limits that are due.
   claim if succeeds {
-    every limit: Limit {
-      every entry: Text {
-        every at: Lines {
-          @events[old @events.size..].has(:broke(at, limit, entry))
-            == (at == lines and sends_breach(command, old @session.open, limit, entry))
-        }
-      }
-    }
+    limit_comments.are_those_due(@events[old @events.size..], command, old @session.open, lines)
   }
 
   // Nothing else takes back an announcement.
