@@ -14,6 +14,8 @@ import ./strays { Lookout, seems_hidden }
 import ./trace { Lines }
 import ./transcript { Transcript }
 
+part decoder_rules
+
 type Decoder {
   joiner: Joiner = Joiner(),
   session: Session = Session(),
@@ -68,103 +70,19 @@ fn Decoder.accept(edit self, instruction: Instruction?, command: Command, lines:
   if command.ending is :prompt_pending { @pending_line = lines.last }
 }
 
-// The claims give instructions by their codes in README.md, and not by the program's table.
 fn Decoder.apply(edit self, command: Command, lines: Lines) {
   proved require @lookout.fragment is none
     or command.ending is :refused(_)
     or command.instruction is not (0x10 | 0x14)
 
-  spec was_hidden = (old @session).is_prompt_hidden()
-  spec is_refused = command.ending is :refused(_)
-  spec announced = if command.ending is :prompt_pending { some(lines.last) } else { none }
-  spec has_unreadable_entry =
-    not (response.read(command.sent, was_hidden) returns _) and seems_hidden(command, was_hidden)
-  spec may_be_resent = is_refused and command.instruction == 0x14 and was_hidden
-
-  // A refused command, whatever it is, has no effect, and only comments are printed for it.
-  claim if is_refused {
-    @session.shows_same_as(old @session)
-      and @pending_line == old @pending_line
-      and @events.size == old @events.size + 2
-      and @events[@events.size - 2..] is [:command(_, _), :refused(_, _, _)]
-      and fails == (has_unreadable_entry and not may_be_resent)
-  }
-
-  // A restart drops the main menu and any prompt, whether that's open or still to fetch.
-  claim if not is_refused and not has_unreadable_entry and command.instruction == 0x10 {
-    succeeds
-      and @session.main_menu.is_empty()
-      and @session.open is none
-      and @pending_line == announced
-  }
-
-  // A prompt can be fetched exactly when one is pending and none is open. It's then the open one.
-  claim if not is_refused and not has_unreadable_entry and command.instruction == 0x12 {
-    if prompt.read(command.received) returns fetched {
-      succeeds == (old @pending_line is not none and old @session.open is none)
-        and (fails or @session.open == fetched and @pending_line == announced)
-    } else {
-      fails
-    }
-  }
-
-  // A response to a menu selects the item with its number, and each of the items can be selected.
-  claim if not is_refused
-      and command.instruction == 0x14
-      and response.read(command.sent, was_hidden) returns (details, given)
-      and given.declined is none
-      and old @session.open is some(open)
-      and open.prompt is :menu(menu) {
-    succeeds == (details == open.details and menu.items.any(item => given.item_id == item.id))
-      and (fails or @events.last() is some(:answered(:selected(item))) and given.item_id == item.id)
-  }
-
-  // So does an envelope, in the main menu.
-  claim if not is_refused
-      and not has_unreadable_entry
-      and command.instruction == 0xc2
-      and response.read_selection(command.sent) returns some(id) {
-    succeeds == (old @session.open is none and @session.main_menu.any(item => item.id == id))
-      and (fails or @events.last() is some(:opened(item)) and item.id == id)
-  }
-
+  claim follows_dialogue(Change { command, lines, before: old self, after: self, is_fault: fails })
   claim (old @events).is_prefix_of(@events)
 
-  // It adds just the comments on limits that are due.
   claim if succeeds {
     limit_comments.are_those_due(@events[old @events.size..], command, old @session.open, lines)
   }
 
-  // Nothing else takes back an announcement.
-  claim if succeeds and command.instruction is not (0x10 | 0x12) {
-    @pending_line == (announced else old @pending_line)
-  }
-
-  // Polls, envelopes and unknown commands leave the main menu and the open prompt alone.
-  claim if command.instruction is not (0x10 | 0x12 | 0x14) { @session.shows_same_as(old @session) }
-
-  // A hidden entry is remembered, whatever its command is and however that ends. One that can't be
-  // read stops the decoding, or else leaves a fragment that has to be sent again.
-  claim if response.read(command.sent, was_hidden) returns (details, given) {
-    if (old @session).hides_entry(details) { is_remembered(given.entry, @session.secrets) }
-  } else {
-    if command.instruction == 0x14 and was_hidden { has_unreadable_entry }
-  }
-
-  claim if response.read(command.sent, was_hidden) returns (details, given)
-      and (old @session).hides_entry(details)
-      and given.entry is some(entry)
-      and old @session.open is some(open) {
-    entries.has_digits_of(@session.secrets, entry.text, open.prompt)
-  }
-
-  claim if has_unreadable_entry and not may_be_resent { fails }
-  claim if has_unreadable_entry and may_be_resent and old @lookout.fragment is none {
-    @lookout.fragment is some(kept) and kept.sent == command.sent
-  } else {
-    @lookout.fragment == old @lookout.fragment
-  }
-
+  claim keeps_secrets(Change { command, lines, before: old self, after: self, is_fault: fails })
   claim @session.secrets.include(old @session.secrets)
 
   instruction = command.known_instruction()
