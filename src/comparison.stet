@@ -38,10 +38,11 @@ fn compare_prompts(expected: Prompt, found: Prompt) -> Verdict {
     :main_menu(menu) if found is :main_menu(other) => matches_if(menus_match(menu, other))
     :menu(menu) if found is :menu(other) => matches_if(menus_match(menu, other))
     :notice(text) if found is :notice(other) => matches_if(wildcard.matches(text, other))
+    :one_key(text) if found is :one_key(other) => matches_if(wildcard.matches(text, other))
     :question(asked) if found is :question(other) => matches_if(questions_match(asked, other))
     :other(kind, title) if found is :other(other_kind, other) and kind == other_kind =>
       matches_if(wildcard.matches(title, other))
-    else => :parts
+    :main_menu(_) | :menu(_) | :notice(_) | :one_key(_) | :question(_) | :other(_, _) => :parts
   }
 }
 

@@ -32,6 +32,7 @@ fn groups() -> List<List<Text>> {
     [`"A" 1-6`, `"B" 1-6`, `"A" hidden 1-6`, `"A" digits 1-6`, `"A" 2-6`, `"A" 1-5`].map(
       rest => "SIM: ask {rest}"
     ),
+    [`SIM: command 22 "A"`, `SIM: command 22 "B"`],
     [`SIM: command 13 "A"`, `SIM: command 13 "B"`],
     [`SIM: command 14 "A"`],
     ["Phone: start"],

@@ -105,6 +105,7 @@ fn prompt_text(shown: Prompt, known: Secrets) -> Text {
     :main_menu(menu) => "main-menu {menu_text(menu, known)}"
     :menu(menu) => "menu {menu_text(menu, known)}"
     :notice(text) => "show {quoted(text, known)}"
+    :one_key(text) => "command 22 {quoted(text, known)}"
     :question(question) => "ask {question_text(question, known)}"
     :other(kind, title) => "command {Int(kind).hex(2).upper_ascii()} {quoted(title, known)}"
   }
@@ -186,10 +187,10 @@ pub spec fn is_coherent(events: [Event]) -> Bool {
     :shown(_) => screen is none
     :opened(item) => screen is none and main_menu_after(earlier).has(item)
     :answered(:selected(item)) => screen is some(:menu(menu)) and menu.items.has(item)
-    :answered(:entered(_)) => screen is some(:other(0x22, _))
+    :answered(:entered(_)) => screen is some(:one_key(_))
       or (screen is some(:question(question)) and not question.is_hidden)
     :answered(:entered_hidden) => screen is some(:question(question)) and question.is_hidden
-    :answered(:ok) => screen is some(:main_menu(_) | :notice(_) | :other(_, _))
+    :answered(:ok) => screen is some(:main_menu(_) | :notice(_) | :one_key(_) | :other(_, _))
     :answered(:declined(_)) => screen is not none
     :broke(_, _, entry) => match earlier.last() {
       some(:answered(:entered(given))) => given.text == entry

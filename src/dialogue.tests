@@ -23,6 +23,7 @@ test "every text of every event is masked" {
   expect printed(:shown(:menu(menu))) == "SIM:   menu \"****b\"\n         7 \"a****\""
   expect printed(:shown(:notice("PIN 4821"))) == `SIM:   show "PIN ****"`
   expect printed(:shown(:question(question))) == `SIM:   ask "****?" hidden digits 4-6`
+  expect printed(:shown(:one_key("4821?"))) == `SIM:   command 22 "****?"`
   expect printed(:shown(:other(0x1a, "4821"))) == `SIM:   command 1A "****"`
   expect printed(:answered(:selected(item))) == `Phone: select 7 "a****"`
   expect printed(:answered(:entered(Entry { text: "4821" }))) == `Phone: enter "****"`

@@ -34,7 +34,7 @@ pub fn checked(script: [u8], trace: [u8]) -> Text {
 fn labels_of(shown: Prompt) -> List<Text> {
   match shown {
     :main_menu(menu) | :menu(menu) => menu.items.map(item => item.label) + [menu.title]
-    :notice(_) | :question(_) | :other(0x22, _) => []
+    :notice(_) | :one_key(_) | :question(_) => []
     :other(_, title) => [title]
   }
 }

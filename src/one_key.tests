@@ -147,7 +147,7 @@ test "any scripted one-key question and entry decode to themselves, and pass" (
   buffer: Buffer,
 ) {
   answer: Event = :answered(if entry is some(key) { :entered(Entry { text: key }) } else { :ok })
-  script = "{Event.shown(:other(0x22, text)).text(Secrets())}\n{answer.text(Secrets())}\n"
+  script = "{Event.shown(:one_key(text)).text(Secrets())}\n{answer.text(Secrets())}\n"
   expect decoded(encoded(script, buffer)) == script
   expect checked(script, encoded(script, buffer)) == "matched 2, differed 0\n"
 }

@@ -12,12 +12,12 @@ const hidden_bit: u8 = 0x04
 // In a notice's qualifier, this keeps it on the screen until the customer clears it.
 const wait_for_customer_bit: u8 = 0x80
 
-// A one-key question is printed and scripted as any other command is, but has a text and an entry.
-const one_key_kind: u8 = 0x22
+// In a one-key question's qualifier, this asks for yes or no.
 const yes_no_bit: u8 = 0x04
 
 pub table Kind | code: u8 {
   notice       | 0x21
+  one_key      | 0x22
   question     | 0x23
   menu         | 0x24
   main_menu    | 0x25
@@ -47,8 +47,9 @@ pub type Prompt =
   | main_menu(Menu)  // It stays in the phone, to be opened later. With no items, it's removed.
   | menu(Menu)
   | notice(Text)
+  | one_key(Text)  // A question that's answered by one key. It's printed as `command 22`.
   | question(Question)
-  | other(OtherKind, Text)  // Something such as sending an SMS, of which only one text is shown.
+  | other(OtherKind, Text)  // Something such as sending an SMS, of which only a title is shown.
 
 // These identify a prompt, and its response repeats them.
 pub data Details { number: u8, kind: u8, qualifier: u8 }
@@ -57,7 +58,10 @@ pub data Fetched { details: Details, prompt: Prompt }
 
 pub fn Prompt.is_hidden(self) -> Bool { self is :question(question) and question.is_hidden }
 
-pub fn Prompt.is_one_key(self) -> Bool { self is :other(kind, _) and kind == one_key_kind }
+pub table Prompt.takes_entry(self) -> Bool {
+  :one_key(_) or :question(_)                             => true
+  :main_menu(_) or :menu(_) or :notice(_) or :other(_, _) => false
+}
 
 // Whether the details are those of a GET INPUT with its qualifier's third bit set.
 pub spec fn Details.say_hidden(self) -> Bool { @kind == 0x23 and @qualifier / 4 % 2 == 1 }
@@ -72,12 +76,12 @@ pub fn Details.is_digits_only(self) -> Bool {
   @kind == Kind.question.code and (@qualifier & any_characters_bit) == 0
 }
 
-pub fn Details.is_yes_no(self) -> Bool { @kind == one_key_kind and (@qualifier & yes_no_bit) != 0 }
+pub fn Details.is_yes_no(self) -> Bool {
+  @kind == Kind.one_key.code and (@qualifier & yes_no_bit) != 0
+}
 
 // Whether they're those of a command that asks the customer nothing, such as sending an SMS.
-pub fn Details.is_plain_command(self) -> Bool {
-  @kind != one_key_kind and OtherKind.of(@kind) is not none
-}
+pub fn Details.is_plain_command(self) -> Bool { OtherKind.of(@kind) is not none }
 
 pub fn read_details(found: Fields) -> Details {
   some([number, kind, qualifier]) = found.one(:details) else fail Problem.bad_details
@@ -119,9 +123,12 @@ fn read_question(found: Fields, qualifier: u8) -> Question {
   }
 }
 
-fn read_command_text(found: Fields, kind: u8) -> Text {
-  if kind == one_key_kind and found.one(:text) is some(text) { return alphabet.read_text(text) }
+fn read_first_title(found: Fields) -> Text {
   if found.all(:title).first() is some(title) { alphabet.read_label(title) } else { "" }
+}
+
+fn read_one_key(found: Fields) -> Text {
+  if found.one(:text) is some(text) { alphabet.read_text(text) } else { read_first_title(found) }
 }
 
 pub fn read(bytes: [u8]) -> Fetched {
@@ -135,8 +142,9 @@ pub fn read(bytes: [u8]) -> Fetched {
     some(:main_menu) => :main_menu(read_menu(found))
     some(:menu) => :menu(read_menu(found))
     some(:notice) => :notice(read_text(found))
+    some(:one_key) => :one_key(read_one_key(found))
     some(:question) => :question(read_question(found, details.qualifier))
-    none => :other(details.kind, read_command_text(found, details.kind))
+    none => :other(details.kind, read_first_title(found))
   }
 
   Fetched { details, prompt }
@@ -152,6 +160,7 @@ pub fn Prompt.details(self, number: u8) -> Details {
     :main_menu(_) => (Kind.main_menu.code, 0)
     :menu(_) => (Kind.menu.code, 0)
     :notice(_) => (Kind.notice.code, wait_for_customer_bit)
+    :one_key(_) => (Kind.one_key.code, 0)
     :question(question) => (Kind.question.code, question.qualifier())
     :other(other, _) => (other, 0)
   }
@@ -178,12 +187,11 @@ pub fn Fetched.bytes(self) -> List<u8> {
   fields.write_devices(edit inner, :sim, if @prompt is :notice(_) { :display } else { :phone })
   match @prompt {
     :main_menu(menu) | :menu(menu) => menu.write(edit inner)
-    :notice(text) => Tag.text.write(edit inner, alphabet.write_text(text))
+    :notice(text) | :one_key(text) => Tag.text.write(edit inner, alphabet.write_text(text))
     :question(question) => {
       Tag.text.write(edit inner, alphabet.write_text(question.text))
       Tag.length_range.write(edit inner, [question.min_length, question.max_length])
     }
-    :other(_, text) if @prompt.is_one_key() => Tag.text.write(edit inner, alphabet.write_text(text))
     :other(_, title) => Tag.title.write(edit inner, alphabet.write_label(title))
   }
 

@@ -18,9 +18,7 @@ pub fn response_to(shown: Prompt, action: Action) -> Response {
     :ok => Response {}
     :decline(reason) => Response { declined: reason }
     :select(choice) if shown is :menu(_) => Response { item_id: choice.id }
-    :enter(text) if shown is :question(_) or shown.is_one_key() => Response {
-      entry: Entry { text },
-    }
+    :enter(text) if shown.takes_entry() => Response { entry: Entry { text } }
     :select(_) | :enter(_) => fail Problem.wrong_action
   }
 }

@@ -4,7 +4,7 @@ import scan { Scanner }
 import ./dialogue
 import ./line_ends
 import ./problem { Fault, Problem }
-import ./prompt { Item, Menu, OtherKind, Prompt, Question }
+import ./prompt { Item, Kind, Menu, OtherKind, Prompt, Question }
 import ./response { Reason }
 import ./secrets
 
@@ -80,9 +80,10 @@ fn read_question(text: Str, options: [Token]) -> Question {
   }
 }
 
-fn read_kind(word: Str) -> OtherKind {
-  some([code]) = codec.from_hex(word) else fail Problem.bad_kind
-  OtherKind.of(code) else fail Problem.bad_kind
+fn read_command(kind: Str, text: Str) -> Prompt {
+  some([code]) = codec.from_hex(kind) else fail Problem.bad_kind
+  if code == Kind.one_key.code { return :one_key(text) }
+  :other(OtherKind.of(code) else fail Problem.bad_kind, text)
 }
 
 // A menu starts out empty, and the lines after it add its items.
@@ -92,7 +93,7 @@ fn read_prompt(tokens: [Token]) -> Prompt {
     [:word("menu"), :quoted(title)] => :menu(Menu { title, items: [] })
     [:word("show"), :quoted(text)] => :notice(text)
     [:word("ask"), :quoted(text), ..] => :question(read_question(text, tokens[2..]))
-    [:word("command"), :word(kind), :quoted(title)] => :other(read_kind(kind), title)
+    [:word("command"), :word(kind), :quoted(text)] => read_command(kind, text)
     else => fail Problem.bad_sim_step
   }
 }

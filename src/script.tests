@@ -24,6 +24,7 @@ test "each kind of step" {
   expect step_of(`SIM: ask "PIN" hidden 4-6`)
     == :show(:question(Question { ..pin, is_digits_only: false }))
   expect step_of(`SIM: main-menu "Sika"`) == :show(:main_menu(Menu { title: "Sika", items: [] }))
+  expect step_of(`SIM: command 22 "Go?"`) == :show(:one_key("Go?"))
   expect step_of(`SIM: command 13 "Sending"`) == :show(:other(0x13, "Sending"))
   expect step_of(`SIM: show "\"\\\n\u{20b5}"`) == :show(:notice("\"\\\n₵"))
   expect step_of("Phone: start") == :start

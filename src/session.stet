@@ -35,7 +35,7 @@ fn resolve(shown: Prompt, response: Response) -> Answer {
       entry = response.entry else fail Problem.no_entry
       if question.is_hidden { :entered_hidden } else { :entered(entry) }
     }
-    :other(_, _) if shown.is_one_key() and response.entry is some(entry) => :entered(entry)
+    :one_key(_) => if response.entry is some(entry) { :entered(entry) } else { :ok }
     :main_menu(_) | :notice(_) | :other(_, _) => :ok
   }
 }

@@ -31,6 +31,7 @@ spec fn prompts_alike(one: Prompt, other: Prompt, known: Secrets) -> Bool {
     :main_menu(a) => other is :main_menu(b) and menus_alike(a, b, known)
     :menu(a) => other is :menu(b) and menus_alike(a, b, known)
     :notice(a) => other is :notice(b) and texts_alike(a, b, known)
+    :one_key(a) => other is :one_key(b) and texts_alike(a, b, known)
     :question(a) => other is :question(b) and questions_alike(a, b, known)
     :other(kind, a) =>
       other is :other(other_kind, b) and kind == other_kind and texts_alike(a, b, known)
