@@ -4,7 +4,7 @@ import ./problem { Fault, Problem }
 import ./prompt { Fetched, Prompt }
 import ./rehearsal
 import ./response
-import ./script { Action, Step }
+import ./script { Action, Statement }
 import ./session { Session }
 import ./splitter { Buffer }
 
@@ -38,8 +38,8 @@ fn Encoder.answer(edit self, action: Action) {
   @turns.push(Turn { instruction: :terminal_response, data: response.write(open.details, given) })
 }
 
-fn Encoder.add(edit self, step: Step) {
-  match step {
+fn Encoder.add(edit self, statement: Statement) {
+  match statement {
     :start => {
       @session.restart()
       @turns.push(Turn { instruction: :terminal_profile, data: profile })
@@ -57,7 +57,7 @@ fn Encoder.add(edit self, step: Step) {
 pub fn encode(text: [u8]) -> List<Turn> {
   var encoder = Encoder {}
   for line in script.read(text) {
-    encoder.add(line.step) catch problem { fail Fault { line: line.number, problem } }
+    encoder.add(line.statement) catch problem { fail Fault { line: line.number, problem } }
   }
 
   take encoder.turns

@@ -4,7 +4,7 @@ import ./entries { Entry }
 import ./problem { Fault, Problem }
 import ./prompt { Fetched, Item, Prompt }
 import ./response { Response }
-import ./script { Action, Choice }
+import ./script { Action, Choice, Statement }
 import ./secrets { Secrets }
 import ./session { Answer, Session }
 import ./transcript { Step, Transcript }
@@ -36,16 +36,16 @@ pub fn open_item(phone: Session, choice: Choice) -> Item {
   item
 }
 
-fn play(edit phone: Session, step: script.Step) -> Event {
+fn play(edit phone: Session, statement: Statement) -> Event {
   claim phone.secrets.include(old phone.secrets)
-  claim if succeeds and step is :show(shown) { phone.open?.prompt == shown }
-  claim if (old phone).is_prompt_hidden() and step is :answer(:enter(entry)) {
+  claim if succeeds and statement is :show(shown) { phone.open?.prompt == shown }
+  claim if (old phone).is_prompt_hidden() and statement is :answer(:enter(entry)) {
     phone.secrets.remember(entry)
       and (old phone).open is some(open)
       and entries.has_digits_of(phone.secrets, entry, open.prompt)
   }
 
-  match step {
+  match statement {
     :start => {
       phone.restart()
       :started
@@ -65,7 +65,7 @@ spec fn is_choice(step: Step, item: Item, choice: Choice) -> Bool {
 
 // Whether the step says what the script's line does.
 spec fn stands_for(step: Step, line: script.Line) -> Bool {
-  step.line == line.number and match line.step {
+  step.line == line.number and match line.statement {
     :start => step.event is :started
     :show(shown) => step.event is :shown(same) and same == shown
     :open(choice) => step.event is :opened(item) and is_choice(step, item, choice)
@@ -81,10 +81,10 @@ spec fn stands_for(step: Step, line: script.Line) -> Bool {
 // Whether each entry that follows a hidden question is a secret, and so are its digits.
 spec fn has_every_entry(known: Secrets, lines: [script.Line]) -> Bool {
   every at in 1..lines.size {
-    if lines[at - 1].step is :show(shown)
+    if lines[at - 1].statement is :show(shown)
         and shown is :question(question)
         and question.is_hidden
-        and lines[at].step is :answer(:enter(entry)) {
+        and lines[at].statement is :answer(:enter(entry)) {
       known.remember(entry) and entries.has_digits_of(known, entry, shown)
     }
   }
@@ -103,10 +103,14 @@ pub fn transcribe(text: [u8]) -> Transcript {
   lines = script.read(text, allows_masks: true)
   for at, line in lines {
     invariant has_every_entry(phone.secrets, lines[..at])
-    invariant if at > 0 and lines[at - 1].step is :show(shown) { phone.open?.prompt == shown }
+    invariant if at > 0 and lines[at - 1].statement is :show(shown) { phone.open?.prompt == shown }
 
-    event = play(edit phone, line.step) catch problem { fail Fault { line: line.number, problem } }
-    omits_label = line.step is :open(choice) | :answer(:select(choice)) and choice.label is none
+    event = play(edit phone, line.statement) catch problem {
+      fail Fault { line: line.number, problem }
+    }
+
+    omits_label =
+      line.statement is :open(choice) | :answer(:select(choice)) and choice.label is none
     steps.push(Step { line: line.number, event, omits_label })
   }
 

@@ -12,8 +12,10 @@ import ./secrets
 pub data Choice { id: u8, label: Text? }
 
 pub type Action = ok | select(Choice) | enter(Text) | decline(Reason)
-pub type Step = start | show(Prompt) | answer(Action) | open(Choice)
-pub data Line { number: Int, step: Step }
+
+// What a SIM: or Phone: line says, before it's played.
+pub type Statement = start | show(Prompt) | answer(Action) | open(Choice)
+pub data Line { number: Int, statement: Statement }
 
 type Token = word(Str) | quoted(Text)
 
@@ -106,7 +108,7 @@ fn read_choice(tokens: [Token]) -> Choice {
   }
 }
 
-fn read_phone_step(tokens: [Token], may_be_masked: Bool) -> Step {
+fn read_phone_statement(tokens: [Token], may_be_masked: Bool) -> Statement {
   match tokens {
     [:word("start")] => :start
     [:word("open"), ..] => :open(read_choice(tokens[1..]))
@@ -125,7 +127,7 @@ fn read_phone_step(tokens: [Token], may_be_masked: Bool) -> Step {
 
 fn add_item(edit lines: List<Line>, item: Item) {
   edit last = lines.last() else fail Problem.stray_item
-  :show(:main_menu(menu) | :menu(menu)) = edit last.step else fail Problem.stray_item
+  :show(:main_menu(menu) | :menu(menu)) = edit last.statement else fail Problem.stray_item
   if menu.items.any(earlier => earlier.id == item.id) { fail Problem.repeated_item }
   menu.items.push(item)
 }
@@ -136,10 +138,13 @@ fn add_line(edit lines: List<Line>, number: Int, content: [u8], allows_masks: Bo
   match tokens {
     [] if line.trim_chars(blanks) == dialogue.withheld_comment => fail Problem.failed_decoding
     [] => {}
-    [:word("SIM:"), ..] => lines.push(Line { number, step: :show(read_prompt(tokens[1..])) })
+    [:word("SIM:"), ..] => lines.push(Line { number, statement: :show(read_prompt(tokens[1..])) })
     [:word("Phone:"), ..] => {
-      is_hidden = lines.last()?.step is some(:show(shown)) and shown.is_hidden()
-      lines.push(Line { number, step: read_phone_step(tokens[1..], allows_masks and is_hidden) })
+      is_hidden = lines.last()?.statement is some(:show(shown)) and shown.is_hidden()
+      lines.push(Line {
+        number,
+        statement: read_phone_statement(tokens[1..], allows_masks and is_hidden),
+      })
     }
     [:word(id), :quoted(label)] => add_item(edit lines, Item { id: read_number(id), label })
     else => fail Problem.no_speaker

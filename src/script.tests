@@ -1,4 +1,4 @@
-fn step_of(line: Str) -> Step { read(line)[0].step }
+fn statement_of(line: Str) -> Statement { read(line)[0].statement }
 
 test "a menu takes the items below it, and comments are skipped" {
   items = [Item { id: 2, label: "a # b" }, Item { id: 0, label: "" }]
@@ -6,12 +6,12 @@ test "a menu takes the items below it, and comments are skipped" {
     "\u{feff}# wallet\r\nSIM: menu \"To\"\r\n  2 \"a # b\" # two\n\n0 \"\"\nPhone: select 2"
   )
     == [
-      Line { number: 2, step: :show(:menu(Menu { title: "To", items })) },
-      Line { number: 6, step: :answer(:select(Choice { id: 2, label: none })) },
+      Line { number: 2, statement: :show(:menu(Menu { title: "To", items })) },
+      Line { number: 6, statement: :answer(:select(Choice { id: 2, label: none })) },
     ]
 }
 
-test "each kind of step" {
+test "each kind of statement" {
   pin = Question {
     text: "PIN",
     is_hidden: true,
@@ -20,18 +20,19 @@ test "each kind of step" {
     max_length: 6,
   }
 
-  expect step_of(`SIM: ask "PIN" hidden digits 4-6`) == :show(:question(pin))
-  expect step_of(`SIM: ask "PIN" hidden 4-6`)
+  expect statement_of(`SIM: ask "PIN" hidden digits 4-6`) == :show(:question(pin))
+  expect statement_of(`SIM: ask "PIN" hidden 4-6`)
     == :show(:question(Question { ..pin, is_digits_only: false }))
-  expect step_of(`SIM: main-menu "Sika"`) == :show(:main_menu(Menu { title: "Sika", items: [] }))
-  expect step_of(`SIM: command 22 "Go?"`) == :show(:one_key("Go?"))
-  expect step_of(`SIM: command 13 "Sending"`) == :show(:other(0x13, "Sending"))
-  expect step_of(`SIM: show "\"\\\n\u{20b5}"`) == :show(:notice("\"\\\n₵"))
-  expect step_of("Phone: start") == :start
-  expect step_of(`Phone: open 1 "Send"`) == :open(Choice { id: 1, label: "Send" })
-  expect step_of(`Phone: enter "50"`) == :answer(:enter("50"))
-  expect step_of("Phone: ok") == :answer(:ok)
-  expect step_of("Phone: back") == :answer(:decline(:back))
+  expect statement_of(`SIM: main-menu "Sika"`)
+    == :show(:main_menu(Menu { title: "Sika", items: [] }))
+  expect statement_of(`SIM: command 22 "Go?"`) == :show(:one_key("Go?"))
+  expect statement_of(`SIM: command 13 "Sending"`) == :show(:other(0x13, "Sending"))
+  expect statement_of(`SIM: show "\"\\\n\u{20b5}"`) == :show(:notice("\"\\\n₵"))
+  expect statement_of("Phone: start") == :start
+  expect statement_of(`Phone: open 1 "Send"`) == :open(Choice { id: 1, label: "Send" })
+  expect statement_of(`Phone: enter "50"`) == :answer(:enter("50"))
+  expect statement_of("Phone: ok") == :answer(:ok)
+  expect statement_of("Phone: back") == :answer(:decline(:back))
 }
 
 test "a mistake is reported with its line" {
