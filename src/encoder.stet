@@ -1,10 +1,10 @@
 // Turns a script into the exchanges that would carry it.
 import ./exchange { Exchange, Instruction, Status }
-import ./problem { Fault, Problem }
-import ./prompt { Fetched, Prompt }
+import ./problem { Fault }
+import ./prompt { Fetched }
 import ./rehearsal
 import ./response
-import ./script { Action, Statement }
+import ./script { Statement }
 import ./session { Session }
 import ./splitter { Buffer }
 
@@ -17,39 +17,27 @@ const last_prompt_number: u8 = 254
 // The SIM can't speak first, so each prompt is announced in its reply to a command of the phone's.
 pub type Turn { instruction: Instruction, data: List<u8>, next_prompt: List<u8>? = none }
 
-type Encoder { session: Session = Session(), turns: List<Turn> = [], prompt_number: u8 = 0 }
+type Encoder { session: Session = Session(), turns: List<Turn> = [], prompt_number: u8 = 1 }
 
-fn Encoder.show(edit self, shown: Prompt) {
-  @prompt_number = @prompt_number % last_prompt_number + 1
-  fetched = Fetched { details: shown.details(@prompt_number), prompt: shown }
-  @session.show(fetched)
+fn Encoder.announce(edit self, fetched: Fetched) {
   next_prompt = fetched.bytes()
   if edit @turns.last() is some(turn) {
     turn.next_prompt = next_prompt
   } else {
     @turns.push(Turn { instruction: :status, data: [], next_prompt })  // The phone polls.
   }
-}
 
-fn Encoder.answer(edit self, action: Action) {
-  open = @session.open else fail Problem.no_prompt
-  given = rehearsal.response_to(open.prompt, action)
-  _ = rehearsal.answer(edit @session, action)
-  @turns.push(Turn { instruction: :terminal_response, data: response.write(open.details, given) })
+  @prompt_number = @prompt_number % last_prompt_number + 1
 }
 
 fn Encoder.add(edit self, statement: Statement) {
-  match statement {
-    :start => {
-      @session.restart()
-      @turns.push(Turn { instruction: :terminal_profile, data: profile })
-    }
-    :show(shown) => @show(shown)
-    :answer(action) => @answer(action)
-    :open(choice) => {
-      _ = rehearsal.open_item(@session, choice)
-      @turns.push(Turn { instruction: :envelope, data: response.write_selection(choice.id) })
-    }
+  match rehearsal.play(edit @session, statement, @prompt_number) {
+    :started => @turns.push(Turn { instruction: :terminal_profile, data: profile })
+    :shown(fetched) => @announce(fetched)
+    :answered(details, sent, _) =>
+      @turns.push(Turn { instruction: :terminal_response, data: response.write(details, sent) })
+    :opened(item) =>
+      @turns.push(Turn { instruction: :envelope, data: response.write_selection(item.id) })
   }
 }
 

@@ -2,18 +2,30 @@
 import ./dialogue { Event }
 import ./entries { Entry }
 import ./problem { Fault, Problem }
-import ./prompt { Fetched, Item, Prompt }
+import ./prompt { Details, Fetched, Item, Prompt }
 import ./response { Response }
 import ./script { Action, Choice, Statement }
 import ./secrets { Secrets }
 import ./session { Answer, Session }
 import ./transcript { Step, Transcript }
 
+// What a statement did, with all that's needed either to print it or to encode it.
+pub type Played = started | shown(Fetched) | answered(Details, Response, Answer) | opened(Item)
+
+fn Played.into_event(take self) -> Event {
+  match take self {
+    :started => :started
+    :shown(fetched) => :shown(take fetched.prompt)
+    :answered(_, _, given) => :answered(given)
+    :opened(item) => :opened(item)
+  }
+}
+
 fn check_label(choice: Choice, item: Item) {
   if choice.label is some(label) and label != item.label { fail Problem.wrong_label }
 }
 
-pub fn response_to(shown: Prompt, action: Action) -> Response {
+fn response_to(shown: Prompt, action: Action) -> Response {
   match action {
     :ok => Response {}
     :decline(reason) => Response { declined: reason }
@@ -23,20 +35,23 @@ pub fn response_to(shown: Prompt, action: Action) -> Response {
   }
 }
 
-pub fn answer(edit phone: Session, action: Action) -> Answer {
+fn answer(edit phone: Session, action: Action) -> Played {
   open = phone.open else fail Problem.no_prompt
-  given = phone.answer(open.details, response_to(open.prompt, action))
+  details = open.details
+  sent = response_to(open.prompt, action)
+  given = phone.answer(details, sent)
   if action is :select(choice) and given is :selected(item) { check_label(choice, item) }
-  given
+  :answered(details, sent, given)
 }
 
-pub fn open_item(phone: Session, choice: Choice) -> Item {
+fn open_item(phone: Session, choice: Choice) -> Item {
   item = phone.open_item(choice.id)
   check_label(choice, item)
   item
 }
 
-fn play(edit phone: Session, statement: Statement) -> Event {
+// If the statement shows a prompt, the SIM gives it this number.
+pub fn play(edit phone: Session, statement: Statement, prompt_number: u8) -> Played {
   claim phone.secrets.include(old phone.secrets)
   claim if succeeds and statement is :show(shown) { phone.open?.prompt == shown }
   claim if (old phone).is_prompt_hidden() and statement is :answer(:enter(entry)) {
@@ -51,10 +66,11 @@ fn play(edit phone: Session, statement: Statement) -> Event {
       :started
     }
     :show(shown) => {
-      phone.show(Fetched { details: shown.details(1), prompt: shown })  // Its number is never sent.
-      :shown(shown)
+      fetched = Fetched { details: shown.details(prompt_number), prompt: shown }
+      phone.show(fetched)
+      :shown(fetched)
     }
-    :answer(action) => :answered(answer(edit phone, action))
+    :answer(action) => answer(edit phone, action)
     :open(choice) => :opened(open_item(phone, choice))
   }
 }
@@ -105,13 +121,14 @@ pub fn transcribe(text: [u8]) -> Transcript {
     invariant has_every_entry(phone.secrets, lines[..at])
     invariant if at > 0 and lines[at - 1].statement is :show(shown) { phone.open?.prompt == shown }
 
-    event = play(edit phone, line.statement) catch problem {
+    // No prompt is sent, so any number will do.
+    played = play(edit phone, line.statement, prompt_number: 1) catch problem {
       fail Fault { line: line.number, problem }
     }
 
     omits_label =
       line.statement is :open(choice) | :answer(:select(choice)) and choice.label is none
-    steps.push(Step { line: line.number, event, omits_label })
+    steps.push(Step { line: line.number, event: played.into_event(), omits_label })
   }
 
   Transcript { steps, secrets: phone.secrets }
