@@ -1,6 +1,8 @@
 // What has been entered at hidden prompts. Nothing here gives an entry back: other modules can only
 // have it masked.
 
+part proofs/secrets
+
 // The mask has one length, so that it doesn't tell the length of what it hides.
 pub const mask: Str = "****"
 const mask_chars: List<Char> = mask.char_list()
@@ -115,17 +117,6 @@ pub fn Secrets.mask_any_of(self, text: [Char]) -> Bool {
   false
 }
 
-// Whether the only entries in the text are ones with a star, which may be a part of a mask.
-pub spec fn Secrets.are_absent_from(self, text: [Char]) -> Bool {
-  every start in 0..text.size {
-    every end in start + 1..=text.size {
-      if @has(text[start..end]) {
-        any i in start..end { text[i] == '*' }
-      }
-    }
-  }
-}
-
 // Whether the character at this position is a part of an entry.
 pub spec fn Secrets.cover(self, text: [Char], at: Int) -> Bool {
   at >= 0 and any start in 0..=at {
@@ -149,31 +140,13 @@ pub spec fn Secrets.visible(self, text: [Char]) -> [Char] {
 
 // Replaces each run of characters that belong to entries with one mask. Entries may overlap.
 pub fn Secrets.masked(self, text: [Char]) -> List<Char> {
-  claim @are_absent_from(result)
-  claim if @is_incomplete { result == mask_chars } else { result == text or @occur_in(text) }
-
   // No character of any entry is shown, even if it has a star, and every other character is.
   claim result == @visible(text)
 
   if @is_incomplete { return mask_chars }
   var shown = List<Char>(), hidden_until = 0, is_masking = false
-  spec var plain = 0        // How many characters have been shown since the last mask.
   spec var hidden_from = 0  // Where the entry that ends at `hidden_until` begins.
   for at, char in text {
-    invariant 0 <= plain <= at, plain <= shown.size, if is_masking { plain == 0 }
-
-    // What follows the last mask is a copy of the text.
-    invariant shown[shown.size - plain..] == text[at - plain..at]
-    invariant plain == shown.size or shown[shown.size - plain - 1] == '*'
-
-    // No entry begins in that copy. So showing one more character can't complete an entry, unless
-    // that entry reaches back into the mask.
-    invariant every start in at - plain..at {
-      every end in start + 1..=text.size { not @has(text[start..end]) }
-    }
-
-    invariant @occur_in(text) or (shown == text[..at] and hidden_until <= at)
-
     // Of the entries that have begun, the one that reaches furthest ends at `hidden_until`.
     invariant 0 <= hidden_from <= at, hidden_until <= text.size
     invariant hidden_until <= at or @has(text[hidden_from..hidden_until])
@@ -187,16 +160,7 @@ pub fn Secrets.masked(self, text: [Char]) -> List<Char> {
     spec hidden_from = if end_of_longest > hidden_until { at } else { hidden_from }
     hidden_until = max(hidden_until, end_of_longest)
     prove @cover(text, at) == (at < hidden_until)
-    if at >= hidden_until {
-      shown.push(char)
-      spec plain += 1
-      prove every start in shown.size - plain..shown.size {
-        shown[start..shown.size] == text[at + 1 - (shown.size - start)..at + 1]
-      }
-    } else {
-      if not is_masking { shown.extend(mask_chars) }
-      spec plain = 0
-    }
+    if at >= hidden_until { shown.push(char) } else if not is_masking { shown.extend(mask_chars) }
 
     is_masking = at < hidden_until
   }
