@@ -1,6 +1,6 @@
 // The owner's examples of `check`, each run through the real main.
 import server/scenarios { CommandResult }
-import ./main { expect_check }
+import ./helpers { expect_check }
 
 test "a transfer passes, whatever its PIN, reference, refusals and skipped commands"
     with scenarios {

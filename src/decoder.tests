@@ -1,7 +1,6 @@
 import codec
 import server/scenarios
-import ./helpers { decoded, hex, withheld }
-import ./main { expect_output }
+import ./helpers { change_pin, decoded, expect_output, hex, withheld }
 
 fn sized(bytes: Str) -> Text { "{hex(bytes).size.hex(2)} {bytes}" }
 
@@ -241,8 +240,6 @@ test "a trace can't end in the middle of a command" {
   expect fault_of("# cut\n> 9014000001 81\n< 9000\n> 9014000001 03\n< 9000")
     == Fault { line: 2, problem: :unfinished_command }
 }
-
-const change_pin: [u8] = embed "../examples/change-pin.trace"
 
 test "the PIN doesn't show if any one line is lost, repeated or cut short" {
   lines = (change_pin.utf8() else panic("it's text")).lines()

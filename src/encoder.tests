@@ -1,6 +1,5 @@
 import server/scenarios
-import ./helpers { encoded }
-import ./main { expect_output }
+import ./helpers { encoded, expect_output }
 
 test "the phone polls for a script's first prompt, and both sides keep to the buffer" {
   expect encoded("SIM: show \"Hi\"\nPhone: ok", 10).lines() == [

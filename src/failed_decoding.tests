@@ -1,7 +1,6 @@
 // What a failed decoding prints isn't a script, since its masks would match any texts.
 import server/scenarios { CommandResult }
-import ./helpers { checked, decoded, encoded, withheld }
-import ./main { expect_check }
+import ./helpers { checked, decoded, encoded, expect_check, withheld }
 import ./problem { Fault }
 
 const refusal = "this script came from a failed decoding, which masked every text"

@@ -1,10 +1,15 @@
 import codec
+import server/scenarios { CommandResult, run_command }
 import ./checker
 import ./decoder
 import ./encoder
+import ./main
 import ./prompt { Prompt }
 import ./splitter { Buffer }
 import ./trace { write }
+
+pub const change_pin: [u8] = embed "../examples/change-pin.trace"
+pub const send_money: [u8] = embed "../examples/send-money.script"
 
 pub fn hex(text: Str) -> List<u8> { codec.from_hex(text.replace(" ", "")) else panic("bad hex") }
 
@@ -29,6 +34,30 @@ pub fn checked(script: [u8], trace: [u8]) -> Text {
   var out = ""
   report.print_differences(text => out.add(text))
   out + report.ending()
+}
+
+// Runs the scene on a simulated machine that has the real main, and the file pin.trace.
+pub fn with_tool(scene: fn()) {
+  scenarios.run(main.main, autostart: false, () => {
+    scenarios.write_file("pin.trace", change_pin)
+    scene()
+  })
+}
+
+// The operands name want.script and got.trace. The one that they leave out is on standard input.
+pub fn expect_check(operands: Str, script: Str, captured: Str, expected: CommandResult) {
+  with_tool(() => {
+    scenarios.write_file("want.script", script)
+    scenarios.write_file("got.trace", captured)
+    input = if operands.starts_with("-") { script } else { captured }
+    expect run_command("check {operands}", input: input) == expected
+  })
+}
+
+pub fn expect_output(arguments: Str, input: Str, stdout: Str) {
+  with_tool(() => {
+    expect run_command(arguments, input: input) == CommandResult { stdout }
+  })
 }
 
 fn labels_of(shown: Prompt) -> List<Text> {

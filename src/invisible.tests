@@ -1,8 +1,7 @@
 // Characters that take no room on a terminal.
 import server/scenarios { CommandResult }
 import ./dialogue { Event }
-import ./helpers { checked, decoded, encoded }
-import ./main { expect_check, expect_output }
+import ./helpers { checked, decoded, encoded, expect_check, expect_output }
 import ./secrets { Secrets }
 
 test "invisible characters are escaped in an entry, its comment and a notice" with scenarios {

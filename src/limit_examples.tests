@@ -1,6 +1,6 @@
 // The owner's examples of entries that break their limits, each run through the real main.
 import server/scenarios { CommandResult }
-import ./main { expect_check, expect_output }
+import ./helpers { expect_check, expect_output }
 
 test "an amount is too long, and has more than digits" with scenarios {
   trace = """

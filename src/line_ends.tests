@@ -1,9 +1,6 @@
 import ./encoder
-import ./helpers { decoded }
+import ./helpers { change_pin, decoded, send_money }
 import ./problem { Fault }
-
-const change_pin: [u8] = embed "../examples/change-pin.trace"
-const send_money: [u8] = embed "../examples/send-money.script"
 
 table LineEnd | text: Str {
   lf          | "\n"

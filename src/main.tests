@@ -1,11 +1,8 @@
 // These tests run the real main on a simulated machine.
 import server/scenarios { CommandResult, run_command, start_command }
-
-const change_pin: [u8] = embed "../examples/change-pin.trace"
+import ./helpers { change_pin, send_money, with_tool }
 
 const change_pin_script: [u8] = embed "../examples/change-pin.script"
-
-const send_money: [u8] = embed "../examples/send-money.script"
 
 const change_pin_dialogue = """
   Phone: start
@@ -43,13 +40,6 @@ const change_pin_outline = """
   # every text is masked, since a hidden entry may be in the unread part
 
   """
-
-fn with_tool(scene: fn()) {
-  scenarios.run(main, autostart: false, () => {
-    scenarios.write_file("pin.trace", change_pin)
-    scene()
-  })
-}
 
 test "decode prints the dialogue, from a file or from standard input" with scenarios {
   with_tool(() => {
@@ -209,21 +199,5 @@ test "README.md's example of check" with scenarios {
       """
     expect run_command("check - pin.trace", input: change_pin_script)
       == CommandResult { exit_code: 3, stdout }
-  })
-}
-
-// The operands name want.script and got.trace. The one that they leave out is on standard input.
-pub fn expect_check(operands: Str, script: Str, captured: Str, expected: CommandResult) {
-  with_tool(() => {
-    scenarios.write_file("want.script", script)
-    scenarios.write_file("got.trace", captured)
-    input = if operands.starts_with("-") { script } else { captured }
-    expect run_command("check {operands}", input: input) == expected
-  })
-}
-
-pub fn expect_output(arguments: Str, input: Str, stdout: Str) {
-  with_tool(() => {
-    expect run_command(arguments, input: input) == CommandResult { stdout }
   })
 }

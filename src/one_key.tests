@@ -2,8 +2,7 @@
 import server/scenarios { CommandResult }
 import ./dialogue { Event }
 import ./entries { Entry }
-import ./helpers { checked, decoded, encoded, hex }
-import ./main { expect_check, expect_output }
+import ./helpers { checked, decoded, encoded, expect_check, expect_output, hex }
 import ./problem { Fault }
 import ./secrets { Secrets }
 import ./splitter { Buffer }

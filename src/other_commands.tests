@@ -1,8 +1,7 @@
 // Commands whose later titles, and whose responses' texts, are skipped.
 import server/scenarios
 import ./decoder
-import ./helpers { checked, decoded, hex }
-import ./main { expect_output }
+import ./helpers { checked, decoded, expect_output, hex }
 import ./problem { Problem }
 import ./wire { Framing, Wire, field }
 

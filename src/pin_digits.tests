@@ -1,7 +1,6 @@
 // A PIN that the SIM repeats without its other characters, or cut to its question's length.
 import server/scenarios { CommandResult }
-import ./helpers { checked, decoded, encoded, hex }
-import ./main { expect_check, expect_output }
+import ./helpers { checked, decoded, encoded, expect_check, expect_output, hex }
 import ./wire { Framing, Wire }
 
 test "a PIN's digits are masked, whole and cut, if there are four" with scenarios {
