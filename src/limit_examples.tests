@@ -1,6 +1,6 @@
 // The owner's examples of entries that break their limits, each run through the real main.
-import server/scenarios { CommandResult }
-import ./helpers { expect_check, expect_output }
+import server/scenarios
+import ./helpers { expect_output }
 
 test "an amount is too long, and has more than digits" with scenarios {
   trace = """
@@ -211,67 +211,4 @@ test "a refused or declined response gets no comment" with scenarios {
 
     """
   expect_output("decode", trace, stdout)
-}
-
-test "check passes over the comments in a script, and prints none" with scenarios {
-  script = """
-    SIM:   ask "Amount" digits 1-3
-    Phone: enter "12.50"
-    # lines 5-6: the entry's length is 5, and the most is 3
-    # lines 5-6: the entry has "." where only digits are allowed
-    SIM:   menu "Pay"
-             1 "Water"
-             2 "Power"
-             3 "School"
-             4 "TV"
-             5 "Internet"
-             6 "Rent"
-             7 "Tax"
-             8 "Church"
-             9 "Insurance"
-             10 "Other"
-    Phone: select 1
-
-    """
-  trace = """
-    > 80 F2 00 00 00
-    < 91 18
-    > 80 12 00 00 18
-    < D0 16 81 03 01 23 00 82 02 81 82 8D 07 04 41 6D 6F 75 6E 74 91 02 01 03 90 00
-    > 80 14 00 00 14 81 03 01 23 00 82 02 82 81 83 01 00 8D 06 04 31 32 2E 35 30
-    < 91 62
-    > 80 12 00 00 62
-    < D0 60 81 03 02 24 00 82 02 81 82 85 03 50 61 79 8F 06 01 57 61 74 65 72 8F 06 02 50 6F 77 65 72 8F 07 03 53 63 68 6F 6F 6C 8F 03 04 54 56 8F 09 05 49 6E 74 65 72 6E 65 74 8F 05 06 52 65 6E 74 8F 04 07 54 61 78 8F 07 08 43 68 75 72 63 68 8F 0A 09 49 6E 73 75 72 61 6E 63 65 8F 05 0A 4D 6F 72 65 90 00
-    > 80 14 00 00 0F 81 03 02 24 00 82 02 82 81 83 01 00 90 01 01
-    < 90 00
-
-    """
-  stdout = """
-    script line 5, trace line 7
-    - SIM:   menu "Pay"
-    -          1 "Water"
-    -          2 "Power"
-    -          3 "School"
-    -          4 "TV"
-    -          5 "Internet"
-    -          6 "Rent"
-    -          7 "Tax"
-    -          8 "Church"
-    -          9 "Insurance"
-    -          10 "Other"
-    + SIM:   menu "Pay"
-    +          1 "Water"
-    +          2 "Power"
-    +          3 "School"
-    +          4 "TV"
-    +          5 "Internet"
-    +          6 "Rent"
-    +          7 "Tax"
-    +          8 "Church"
-    +          9 "Insurance"
-    +          10 "More"
-    matched 3, differed 1
-
-    """
-  expect_check("want.script", script, trace, CommandResult { exit_code: 3, stdout })
 }

@@ -20,7 +20,7 @@ test "the pieces around a run can't share a character" {
   expect not matches("****ab****b", "ab")
 }
 
-// The ticket's rule, a character at a time, trying every length for each run.
+// README.md's rule for stars, a character at a time, trying every length for each run.
 fn slowly_matches(pattern: [Char], text: [Char]) -> Bool {
   stars = pattern.find_where(char => char != '*') else pattern.size
   if stars >= 4 {
