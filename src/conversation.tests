@@ -281,7 +281,7 @@ fn Model.printed(self) -> Text {
   without_masked_lengths(pieces.join("\"")) + notice + (fault?.describe() else "")
 }
 
-fn Model.decoded(self) -> Text { decoded(@wire.lines().join("\n"), lists_commands: true) }
+fn Model.decoded(self) -> Text { decoded(@wire.trace(), lists_commands: true) }
 
 type Rounds = List<Round> where it.size <= 8
 
@@ -364,7 +364,7 @@ test "a conversation's steps are the lines that aren't comments, each where its 
   var model = Model {}
   for round in rounds { model.play(round) }
   if last is some(step) { model.run(step) }
-  found = decoder.transcribe(model.wire.lines().join("\n")) catch fault {
+  found = decoder.transcribe(model.wire.trace()) catch fault {
     expect model.printed().lines().last() == fault.describe()
     return
   }
@@ -386,5 +386,5 @@ test "a conversation passes against its own decoded dialogue" (rounds: Rounds) {
   var model = Model {}
   for round in rounds { model.play(round) }
   if model.pending_line is not none { model.run(plainly(:restart)) }
-  expect checker.check(model.decoded(), model.wire.lines().join("\n")).has_passed()
+  expect checker.check(model.decoded(), model.wire.trace()).has_passed()
 }

@@ -6,12 +6,8 @@ import ./wire { Coding, Framing, Wire, field }
 // No line of these traces has a number that holds "77".
 const pin = "7777"
 
-fn Wire.prompt(edit self, fields: [u8], framing: Framing) {
-  @receive(0x12, field(0xd0, fields), 0x9000, framing)
-}
-
 fn Wire.notice(edit self, coding: Coding, status: u16, framing: Framing) {
-  @prompt(hex("8103012100") + wire.text_field("Use {pin}", coding), framing)
+  @fetch(hex("8103012100") + wire.text_field("Use {pin}", coding), framing)
   @send(0x14, hex("8103012100 830100"), status, framing)
 }
 
@@ -36,9 +32,9 @@ fn Wire.last_sent(self, count: Size) -> List<Place> {
 fn conversation(coding: Coding, part_size: wire.PartSize, is_refused: Bool) -> Conversation {
   framing = Framing { part_size }
   var out = Wire()
-  out.send(0x10, [0xff], 0x9100, framing)
+  out.restart(framing)
   out.notice(coding, 0x9100, framing)
-  out.prompt(hex("8103022304 8D02043F 91020404"), framing)
+  out.fetch(hex("8103022304 8D02043F 91020404"), framing)
   entry = wire.text_field(pin, coding)
   out.send(
     0x14,
@@ -47,7 +43,7 @@ fn conversation(coding: Coding, part_size: wire.PartSize, is_refused: Bool) -> C
     framing,
   )
   entry_field = out.last_sent(entry.size)
-  if is_refused { out.send(0x10, [0xff], 0x9100, framing) }
+  if is_refused { out.restart(framing) }
   out.notice(coding, 0x9000, framing)
   Conversation { wire: out, entry_field }
 }
@@ -57,7 +53,7 @@ fn each_conversation() -> Conversation {
 }
 
 test "without damage, the PIN is masked both times" {
-  output = decoded(each_conversation().wire.lines().join("\n"))
+  output = decoded(each_conversation().wire.trace())
   expect output.count("show \"Use ****\"") == 2 and output.ends_with("Phone: ok\n")
 }
 
@@ -138,12 +134,12 @@ test "a malformed response doesn't bring out the PIN, whichever command carries 
     for instruction in hex("10 12 14 15 C2 F2") {
       for is_refused in [false, true] {
         var out = Wire()
-        out.send(0x10, [0xff], 0x9100, framing)
+        out.restart(framing)
         out.notice(coding, 0x9100, framing)
-        if hiding.asked is some(details) { out.prompt(hex("{details} 8D00 91020404"), framing) }
+        if hiding.asked is some(details) { out.fetch(hex("{details} 8D00 91020404"), framing) }
         sent = hex(hiding.answered) + flaw.fields(wire.text_field(pin, coding))
         out.send(instruction, sent, if is_refused { 0x6a80 } else { 0x9000 }, framing)
-        expect not decoded(out.lines().join("\n")).contains(pin)
+        expect not decoded(out.trace()).contains(pin)
       }
     }
   }

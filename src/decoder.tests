@@ -1,12 +1,16 @@
 import codec
 import server/scenarios
 import ./helpers { change_pin, decoded, expect_output, hex, withheld }
+import ./wire { Framing, Wire }
 
 fn sized(bytes: Str) -> Text { "{hex(bytes).size.hex(2)} {bytes}" }
 
 // The phone polls, learns of this prompt, and fetches it. That takes four lines.
 fn fetching(fields: Str) -> Text {
-  "> 80F2000000\n< 9100\n> 8012000000\n< D0 {sized(fields)} 9000\n"
+  var out = Wire()
+  out.receive(0xf2, [], 0x9100, Framing {})
+  out.fetch(hex(fields))
+  out.trace() + "\n"
 }
 
 fn responding(fields: Str, status: Str = "9000") -> Text {
@@ -145,7 +149,8 @@ test "a refused entry is masked if only its prompt, or only its response, says t
   refusal = "# lines 11-12: the SIM refused TERMINAL RESPONSE (93 00, busy)\n"
   expect decoded(showing("is 4821") + ask_pin + responding(pin.replace("2304", "2300"), "9300"))
     == shown + asked + refusal
-  expect decoded(showing("is 4821") + ask_pin.replace("2304", "2300") + responding(pin, "9300"))
+  ask_visibly = fetching("8103022300 8D040450494E 91020404")
+  expect decoded(showing("is 4821") + ask_visibly + responding(pin, "9300"))
     == shown + asked.replace(" hidden", "") + refusal
 }
 
@@ -234,6 +239,11 @@ test "a prompt is fetched once it's pending, and not otherwise" {
   expect fault_of(pending + fetch + fetch) == Fault { line: 5, problem: :nothing_pending }
   expect fault_of(pending + fetch + pending + fetch)
     == Fault { line: 7, problem: :prompt_unanswered }
+}
+
+test "a prompt may be shorter than was announced or asked for" {
+  expect decoded("> 80F2000000\n< 9100\n> 8012000000\n< D007 8103012100 8D00 9000")
+    == "SIM:   show \"\"\n"
 }
 
 test "a trace can't end in the middle of a command" {

@@ -47,15 +47,15 @@ table Carrier | instruction: u8 | status: u16 {
 // The line that's printed for a prompt with these fields, after a hidden entry.
 fn echoed(entry: [u8], carrier: Carrier, fields: [u8]) -> Text {
   var out = Wire()
-  out.fetch(hex("8103012305 8D00 910200FF"))
+  out.restart_and_fetch(hex("8103012305 8D00 910200FF"))
   out.send(
     carrier.instruction,
     concat([hex("8103012305 830100"), entry]),
     carrier.status,
     Framing {},
   )
-  out.fetch(fields)
-  decoded(out.lines().join("\n")).lines().last() else panic("nothing was printed")
+  out.restart_and_fetch(fields)
+  decoded(out.trace()).lines().last() else panic("nothing was printed")
 }
 
 const notice = hex("8103022180")
@@ -132,9 +132,9 @@ test "an entry that only the script hides is masked without an end that its echo
   (sent, end): (Form, Str) =
     each((Form.filled_with_zeros, ""), (Form.gsm, "\r"), (Form.ucs2, "\u{ffff}"))
   var out = Wire()
-  out.fetch(hex("8103012301 8D00 910200FF"))
+  out.restart_and_fetch(hex("8103012301 8D00 910200FF"))
   out.send(0x14, hex("8103012301 830100") + sent.field("7305918{end}"), 0x9000, Framing {})
-  out.fetch(notice + Form.gsm.field("is 7305918"))
+  out.restart_and_fetch(notice + Form.gsm.field("is 7305918"))
   script = "Phone: start\nSIM: ask \"\" hidden 0-255\nPhone: enter ****\nPhone: start"
-  expect checked(script, out.lines().join("\n")).contains(`+ SIM:   show "is ****"`)
+  expect checked(script, out.trace()).contains(`+ SIM:   show "is ****"`)
 }

@@ -112,10 +112,10 @@ fn Round.captured(self) -> Text {
   var out = Wire(), asked = copy details
   if @title is some(title) { asked += field(0x85, wire.label(title.text, @coding)) }
   if @text is some(text) { asked += wire.text_field(text.text, @coding) }
-  out.fetch(asked)
+  out.restart_and_fetch(asked)
   outcome = if @goes_back { "830111" } else { "830100" }
   out.send(0x14, details + hex(outcome) + hex(@reply.field), 0x9000, Framing {})
-  out.lines().join("\n")
+  out.trace()
 }
 
 fn Round.printed(self) -> Text {
@@ -170,10 +170,10 @@ test "enter answers no other command, and a mask doesn't answer this one" {
 
 test "a hidden entry isn't read as yes or no when damage turns its type 23 into 22" {
   var out = Wire()
-  out.fetch(hex("8103012304 8D00 91020101"))
+  out.restart_and_fetch(hex("8103012304 8D00 91020101"))
   out.send(0x14, hex("8103012204 830100 8D020401"), 0x9300, Framing {})
-  out.fetch(hex("8103022180") + wire.text_field("£ yes", :ucs2))
-  expect decoded(out.lines().join("\n")).lines().last() == `SIM:   show "**** yes"`
+  out.restart_and_fetch(hex("8103022180") + wire.text_field("£ yes", :ucs2))
+  expect decoded(out.trace()).lines().last() == `SIM:   show "**** yes"`
 }
 
 test "an empty text takes a one-key question's title's place, and no other command shows one"

@@ -37,9 +37,9 @@ test "a USSD reply with coding 48 and a call with two titles decode" with scenar
 
 fn captured(details: [u8], asked: [u8], answered: [u8]) -> Text {
   var out = Wire()
-  out.fetch(concat([details, asked]))
+  out.restart_and_fetch(concat([details, asked]))
   out.send(0x14, concat([details, hex("830100"), answered]), 0x9000, Framing {})
-  out.lines().join("\n")
+  out.trace()
 }
 
 type PlainKind = u8 where it is not 0x21..=0x25
@@ -80,18 +80,18 @@ test "a text at a hidden prompt is never skipped, whichever type its response gi
   (instruction, status) = each((u8(0x14), u16(0x9300)), (u8(0x15), u16(0x9000)))
   for kind in 0..=255 {
     var out = Wire()
-    out.fetch(hex("8103012304 8D00 91020404"))
+    out.restart_and_fetch(hex("8103012304 8D00 91020404"))
     out.send(instruction, hex("810301 {kind.hex(2)} 04 830100 8D050434383231"), status, Framing {})
-    out.fetch(hex("8103022180") + wire.text_field("is 4821", :gsm))
-    expect decoded(out.lines().join("\n")).lines().last() == `SIM:   show "is ****"`
+    out.restart_and_fetch(hex("8103022180") + wire.text_field("is 4821", :gsm))
+    expect decoded(out.trace()).lines().last() == `SIM:   show "is ****"`
   }
 }
 
 test "an unreadable text at a hidden prompt is a fault, whichever type its response gives" {
   for kind in 0..=255 {
     var out = Wire()
-    out.fetch(hex("8103012304 8D00 91020404"))
+    out.restart_and_fetch(hex("8103012304 8D00 91020404"))
     out.send(0x14, hex("810301 {kind.hex(2)} 04 830100 8D054834383231"), 0x9300, Framing {})
-    expect decoder.decode(out.lines().join("\n")).fault?.problem == Problem.unreadable_entry
+    expect decoder.decode(out.trace()).fault?.problem == Problem.unreadable_entry
   }
 }

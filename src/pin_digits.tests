@@ -169,12 +169,17 @@ table Route    | in_prompt: u8 | in_response: u8 | instruction: u8 | outcome: u8
 fn Attempt.captured(self, route: Route) -> Text {
   qualifier: u8 = if @wants_digits { 0x04 } else { 0x05 }
   var out = Wire()
-  out.fetch(concat([hex("81030123"), [qualifier ^ route.in_prompt], hex("8D00 910200"), [@most]]))
-  if route is :late { out.fetch(hex("8103022301 8D00 91020006")) }
+  out.restart_and_fetch(concat([
+    hex("81030123"),
+    [qualifier ^ route.in_prompt],
+    hex("8D00 910200"),
+    [@most],
+  ]))
+  if route is :late { out.restart_and_fetch(hex("8103022301 8D00 91020006")) }
   sent = concat([hex("81030123"), [qualifier ^ route.in_response], hex("8301"), [route.outcome]])
   out.send(route.instruction, sent + wire.text_field(@entry, :gsm), route.status, Framing {})
-  out.fetch(hex("8103032180") + wire.text_field(@echo, :gsm))
-  out.lines().join("\n")
+  out.restart_and_fetch(hex("8103032180") + wire.text_field(@echo, :gsm))
+  out.trace()
 }
 
 test "decode masks just a PIN and its two forms, however it reaches the SIM" (pin: Pin) {
@@ -203,8 +208,8 @@ test "check masks just a PIN and its two forms, by its own question in either fi
 test "a PIN's digits are masked, and not cut, if the capture lacks its question" {
   var out = Wire()
   out.send(0x14, hex("8103012304 830100") + wire.text_field("48217#", :gsm), 0x9300, Framing {})
-  out.fetch(hex("8103022180") + wire.text_field("48217 4821", :gsm))
-  expect decoded(out.lines().join("\n")).lines().last() == `SIM:   show "**** 4821"`
+  out.restart_and_fetch(hex("8103022180") + wire.text_field("48217 4821", :gsm))
+  expect decoded(out.trace()).lines().last() == `SIM:   show "**** 4821"`
 }
 
 test "a greatest length of 255 cuts nothing" {

@@ -97,10 +97,20 @@ pub fn Wire.receive(edit self, instruction: u8, data: [u8], status: u16, framing
   }
 }
 
-// The phone restarts, and fetches a prompt with these fields.
-pub fn Wire.fetch(edit self, fields: [u8]) {
-  @send(0x10, [0xff], 0x9100, Framing {})
-  @receive(0x12, field(0xd0, fields), 0x9000, Framing {})
+// The phone restarts, and the SIM announces a prompt.
+pub fn Wire.restart(edit self, framing: Framing = Framing {}) {
+  @send(0x10, [0xff], 0x9100, framing)
+}
+
+// The phone fetches a prompt with these fields, which has to have been announced.
+pub fn Wire.fetch(edit self, fields: [u8], framing: Framing = Framing {}) {
+  @receive(0x12, field(0xd0, fields), 0x9000, framing)
+}
+
+// This works whatever came before, since the restart drops any open prompt.
+pub fn Wire.restart_and_fetch(edit self, fields: [u8]) {
+  @restart()
+  @fetch(fields)
 }
 
 // The SIM is busy at this exchange, counting from 0, so the later ones never happen.
@@ -116,5 +126,7 @@ pub fn line_of(direction: Char, bytes: [u8]) -> Text {
 pub fn Wire.lines(self) -> List<Text> {
   @messages.map(((direction, bytes)) => line_of(direction, bytes))
 }
+
+pub fn Wire.trace(self) -> Text { @lines().join("\n") }
 
 expect packed("hellohello") == [0xe8, 0x32, 0x9b, 0xfd, 0x46, 0x97, 0xd9, 0xec, 0x37]
