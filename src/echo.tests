@@ -1,6 +1,6 @@
 // Hidden entries of every length and in every coding, which the SIM repeats in every coding.
 import ./helpers { checked, decoded, hex }
-import ./wire { Framing, Wire, field }
+import ./wire { Carrier, Wire, field }
 
 table Key | text: Str {
   four    | "4"
@@ -37,23 +37,11 @@ fn titles(text: Str) -> List<List<u8>> {
   ].map(label => field(0x85, label + hex("FFFFFF")))
 }
 
-// The ways in which an entry can reach the SIM.
-table Carrier | instruction: u8 | status: u16 {
-  response    | 0x14            | 0x9000
-  refused     | 0x14            | 0x9300
-  unknown     | 0x15            | 0x9000
-}
-
 // The line that's printed for a prompt with these fields, after a hidden entry.
 fn echoed(entry: [u8], carrier: Carrier, fields: [u8]) -> Text {
   var out = Wire()
   out.restart_and_fetch(hex("8103012305 8D00 910200FF"))
-  out.send(
-    carrier.instruction,
-    concat([hex("8103012305 830100"), entry]),
-    carrier.status,
-    Framing {},
-  )
+  out.respond(concat([hex("8103012305 830100"), entry]), carrier)
   out.restart_and_fetch(fields)
   decoded(out.trace()).lines().last() else panic("nothing was printed")
 }
@@ -133,7 +121,7 @@ test "an entry that only the script hides is masked without an end that its echo
     each((Form.filled_with_zeros, ""), (Form.gsm, "\r"), (Form.ucs2, "\u{ffff}"))
   var out = Wire()
   out.restart_and_fetch(hex("8103012301 8D00 910200FF"))
-  out.send(0x14, hex("8103012301 830100") + sent.field("7305918{end}"), 0x9000, Framing {})
+  out.respond(hex("8103012301 830100") + sent.field("7305918{end}"))
   out.restart_and_fetch(notice + Form.gsm.field("is 7305918"))
   script = "Phone: start\nSIM: ask \"\" hidden 0-255\nPhone: enter ****\nPhone: start"
   expect checked(script, out.trace()).contains(`+ SIM:   show "is ****"`)

@@ -3,6 +3,7 @@ import server/scenarios { CommandResult, run_command }
 import ./checker
 import ./decoder
 import ./encoder
+import ./exchange { Exchange }
 import ./main
 import ./prompt { Prompt }
 import ./splitter { Buffer }
@@ -24,9 +25,11 @@ pub fn decoded(trace: [u8], lists_commands: Bool = false) -> Text {
   out
 }
 
-pub fn encoded(script: Str, buffer: Buffer = 255) -> Text {
-  write(encoder.encode(script).flat_map(turn => turn.exchanges(buffer)))
+pub fn exchanges_of(script: Str, buffer: Buffer) -> List<Exchange> {
+  encoder.encode(script).flat_map(turn => turn.exchanges(buffer))
 }
+
+pub fn encoded(script: Str, buffer: Buffer = 255) -> Text { write(exchanges_of(script, buffer)) }
 
 // All that checking a trace prints, or else its fault.
 pub fn checked(script: [u8], trace: [u8]) -> Text {

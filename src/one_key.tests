@@ -6,7 +6,7 @@ import ./helpers { checked, decoded, encoded, expect_check, expect_output, hex }
 import ./problem { Fault }
 import ./secrets { Secrets }
 import ./splitter { Buffer }
-import ./wire { Coding, Framing, Wire, field }
+import ./wire { Coding, Wire, field }
 
 test "a one-key question has its text or its title, and its answer" with scenarios {
   trace = """
@@ -114,7 +114,7 @@ fn Round.captured(self) -> Text {
   if @text is some(text) { asked += wire.text_field(text.text, @coding) }
   out.restart_and_fetch(asked)
   outcome = if @goes_back { "830111" } else { "830100" }
-  out.send(0x14, details + hex(outcome) + hex(@reply.field), 0x9000, Framing {})
+  out.respond(details + hex(outcome) + hex(@reply.field))
   out.trace()
 }
 
@@ -171,7 +171,7 @@ test "enter answers no other command, and a mask doesn't answer this one" {
 test "a hidden entry isn't read as yes or no when damage turns its type 23 into 22" {
   var out = Wire()
   out.restart_and_fetch(hex("8103012304 8D00 91020101"))
-  out.send(0x14, hex("8103012204 830100 8D020401"), 0x9300, Framing {})
+  out.respond(hex("8103012204 830100 8D020401"), :refused)
   out.restart_and_fetch(hex("8103022180") + wire.text_field("£ yes", :ucs2))
   expect decoded(out.trace()).lines().last() == `SIM:   show "**** yes"`
 }

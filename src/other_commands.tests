@@ -3,7 +3,7 @@ import server/scenarios
 import ./decoder
 import ./helpers { checked, decoded, expect_output, hex }
 import ./problem { Problem }
-import ./wire { Framing, Wire, field }
+import ./wire { Carrier, Wire, field }
 
 test "a USSD reply with coding 48 and a call with two titles decode" with scenarios {
   trace = """
@@ -38,7 +38,7 @@ test "a USSD reply with coding 48 and a call with two titles decode" with scenar
 fn captured(details: [u8], asked: [u8], answered: [u8]) -> Text {
   var out = Wire()
   out.restart_and_fetch(concat([details, asked]))
-  out.send(0x14, concat([details, hex("830100"), answered]), 0x9000, Framing {})
+  out.respond(concat([details, hex("830100"), answered]))
   out.trace()
 }
 
@@ -77,11 +77,11 @@ test "a response to any of the five types that are known has to have a readable 
 }
 
 test "a text at a hidden prompt is never skipped, whichever type its response gives" {
-  (instruction, status) = each((u8(0x14), u16(0x9300)), (u8(0x15), u16(0x9000)))
+  carrier = each(Carrier.refused, Carrier.unknown)
   for kind in 0..=255 {
     var out = Wire()
     out.restart_and_fetch(hex("8103012304 8D00 91020404"))
-    out.send(instruction, hex("810301 {kind.hex(2)} 04 830100 8D050434383231"), status, Framing {})
+    out.respond(hex("810301 {kind.hex(2)} 04 830100 8D050434383231"), carrier)
     out.restart_and_fetch(hex("8103022180") + wire.text_field("is 4821", :gsm))
     expect decoded(out.trace()).lines().last() == `SIM:   show "is ****"`
   }
@@ -91,7 +91,7 @@ test "an unreadable text at a hidden prompt is a fault, whichever type its respo
   for kind in 0..=255 {
     var out = Wire()
     out.restart_and_fetch(hex("8103012304 8D00 91020404"))
-    out.send(0x14, hex("810301 {kind.hex(2)} 04 830100 8D054834383231"), 0x9300, Framing {})
+    out.respond(hex("810301 {kind.hex(2)} 04 830100 8D054834383231"), :refused)
     expect decoder.decode(out.trace()).fault?.problem == Problem.unreadable_entry
   }
 }

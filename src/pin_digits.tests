@@ -1,7 +1,7 @@
 // A PIN that the SIM repeats without its other characters, or cut to its question's length.
 import server/scenarios { CommandResult }
 import ./helpers { checked, decoded, encoded, expect_check, expect_output, hex }
-import ./wire { Framing, Wire }
+import ./wire { Carrier, Wire }
 
 test "a PIN's digits are masked, whole and cut, if there are four" with scenarios {
   trace = """
@@ -156,14 +156,14 @@ fn Pin.attempts(self) -> List<Attempt> {
 
 // The ways in which an entry can reach the SIM. The first two columns are the bits of the qualifier
 // that are damaged. A late response comes when the next question is already open.
-table Route    | in_prompt: u8 | in_response: u8 | instruction: u8 | outcome: u8 | status: u16 {
-  accepted     | 0x00          | 0x00            | 0x14            | 0x00        | 0x9000
-  gone_back    | 0x00          | 0x00            | 0x14            | 0x11        | 0x9000
-  refused      | 0x00          | 0x00            | 0x14            | 0x00        | 0x9300
-  late         | 0x00          | 0x00            | 0x14            | 0x00        | 0x9300
-  unknown      | 0x00          | 0x00            | 0x15            | 0x00        | 0x9000
-  bad_prompt   | 0x05          | 0x00            | 0x14            | 0x00        | 0x9300
-  bad_response | 0x00          | 0x05            | 0x14            | 0x00        | 0x9300
+table Route    | in_prompt: u8 | in_response: u8 | outcome: u8 | carrier: Carrier {
+  accepted     | 0x00          | 0x00            | 0x00        | :response
+  gone_back    | 0x00          | 0x00            | 0x11        | :response
+  refused      | 0x00          | 0x00            | 0x00        | :refused
+  late         | 0x00          | 0x00            | 0x00        | :refused
+  unknown      | 0x00          | 0x00            | 0x00        | :unknown
+  bad_prompt   | 0x05          | 0x00            | 0x00        | :refused
+  bad_response | 0x00          | 0x05            | 0x00        | :refused
 }
 
 fn Attempt.captured(self, route: Route) -> Text {
@@ -177,7 +177,7 @@ fn Attempt.captured(self, route: Route) -> Text {
   ]))
   if route is :late { out.restart_and_fetch(hex("8103022301 8D00 91020006")) }
   sent = concat([hex("81030123"), [qualifier ^ route.in_response], hex("8301"), [route.outcome]])
-  out.send(route.instruction, sent + wire.text_field(@entry, :gsm), route.status, Framing {})
+  out.respond(sent + wire.text_field(@entry, :gsm), route.carrier)
   out.restart_and_fetch(hex("8103032180") + wire.text_field(@echo, :gsm))
   out.trace()
 }
@@ -207,7 +207,7 @@ test "check masks just a PIN and its two forms, by its own question in either fi
 
 test "a PIN's digits are masked, and not cut, if the capture lacks its question" {
   var out = Wire()
-  out.send(0x14, hex("8103012304 830100") + wire.text_field("48217#", :gsm), 0x9300, Framing {})
+  out.respond(hex("8103012304 830100") + wire.text_field("48217#", :gsm), :refused)
   out.restart_and_fetch(hex("8103022180") + wire.text_field("48217 4821", :gsm))
   expect decoded(out.trace()).lines().last() == `SIM:   show "**** 4821"`
 }

@@ -1,10 +1,9 @@
 // Generated visits to a wallet, each encoded, given wrong lengths to retry, and decoded again. What
 // to expect is written out here, without the program's printer, masking or session.
 import ./dialogue { Event }
-import ./encoder
 import ./entries { Entry }
 import ./exchange { Exchange, Reply, Request }
-import ./helpers { UnpaddedPrompt, checked, decoded, encoded }
+import ./helpers { UnpaddedPrompt, checked, decoded, encoded, exchanges_of }
 import ./prompt
 import ./secrets { Secrets }
 import ./splitter { Buffer }
@@ -110,7 +109,7 @@ test "a script decodes to its dialogue, whatever the buffer and the retries" (
 ) {
   var model = Model {}
   for visit in visits { model.visit(visit) }
-  exchanges = encoder.encode(model.script).flat_map(turn => turn.exchanges(buffer))
+  exchanges = exchanges_of(model.script, buffer)
   expect decoded(trace.write(with_retries(exchanges, mistakes))) == model.expected
 }
 
@@ -120,8 +119,7 @@ test "any prompt that's printed is a script that decodes to the same line" (
   buffer: Buffer,
 ) {
   script = "{Event.shown(shown).text(Secrets())}\n"
-  turns = encoder.encode(script)
-  exchanges = turns.flat_map(turn => turn.exchanges(buffer))
+  exchanges = exchanges_of(script, buffer)
   expect prompt.read(exchanges.flat_map(pair => pair.reply.data)).prompt == shown
   expect decoded(trace.write(exchanges)) == script
 }
@@ -143,13 +141,13 @@ test "any prompt and entries pass against their script, and against their decode
 
 test "each way to decline decodes to itself" {
   script = "SIM:   show \"Hi\"\nPhone: {each("back", "cancel", "timeout", "help", "unable")}\n"
-  expect decoded(trace.write(encoder.encode(script).flat_map(turn => turn.exchanges(9)))) == script
+  expect decoded(encoded(script, 9)) == script
 }
 
 // A trace of a change of PIN, with the byte at one position changed.
 fn damaged_change(pin: Str, buffer: Buffer, position: Size, flipped_bits: u8) -> Text? {
   script = "SIM: ask \"PIN\" hidden 4-4\nPhone: enter \"{pin}\"\nSIM: show \"Done\"\nPhone: ok"
-  text = trace.write(encoder.encode(script).flat_map(turn => turn.exchanges(buffer)))
+  text = encoded(script, buffer)
   var lines = text.lines().map(line => line.words().list().map(word => copy word)), seen = 0
   for edit words in lines {
     for edit word in words[1..] {

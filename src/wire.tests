@@ -80,6 +80,17 @@ pub fn Wire.send(edit self, instruction: u8, data: [u8], status: u16, framing: F
   @exchange(concat([[0x80, instruction, 0, 0, u8(rest.size)], rest]), [], status)
 }
 
+// The commands in which a response's data can reach the SIM.
+pub table Carrier | instruction: u8 | status: u16 {
+  response        | 0x14            | 0x9000
+  refused         | 0x14            | 0x9300
+  unknown         | 0x15            | 0x9000
+}
+
+pub fn Wire.respond(edit self, data: [u8], carrier: Carrier = :response) {
+  @send(carrier.instruction, data, carrier.status, Framing {})
+}
+
 // The phone asks for the data in parts, and the SIM ends its last part with the status.
 pub fn Wire.receive(edit self, instruction: u8, data: [u8], status: u16, framing: Framing) {
   var header: [u8; 4] = [0x80, instruction, 0, 0], rest = data
