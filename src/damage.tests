@@ -1,7 +1,80 @@
-// Damages a trace in which the SIM shows a PIN both before it's entered and afterward.
+// A damaged trace mustn't bring out a PIN. The first tests each do one kind of damage by hand, and
+// the later ones damage every line, byte or bit in turn.
 import ./decoder
-import ./helpers { decoded, hex }
+import ./helpers { change_pin, decoded, encoded, hex, withheld }
+import ./problem { Fault }
+import ./snippets {
+  ask_pin, asked, entered, fault_of, fetching, pin_response, responding, showing, shown,
+}
+import ./splitter { Buffer }
 import ./wire { Coding, Framing, Wire, field }
+
+const asked_unread = "SIM:   ask \"****\" hidden digits 4-4\n"
+const shown_unread = "SIM:   show \"****\"\nPhone: ok\n"
+
+test "nothing is printed after a hidden entry that can't be read" {
+  cut = "8103022304 830100 8D060434383231"
+  expect decoded(ask_pin + responding(cut) + showing("is 4821"))
+    == asked_unread + withheld + "line 5: a field is longer than the data that holds it"
+  expect fault_of(ask_pin + responding(cut, "6700") + showing("is 4821"))
+    == Fault { line: 5, problem: :unreadable_entry }
+}
+
+test "a hidden entry that can't be read stops the decoding, even if it answers no prompt" {
+  no_result = "8103022304 8D050434383231"
+  restart = "> 8010000001FF\n< 9000\n"
+  late = ask_pin + restart + responding(no_result, "6A80") + showing("is 4821")
+  expect not decoded(late).contains("4821")
+  expect fault_of(late) == Fault { line: 7, problem: :unreadable_entry }
+
+  unknown =
+    showing("is 4821") + ask_pin + responding("{pin_response} FF").replace("> 8014", "> 8015")
+  expect not decoded(unknown).contains("4821")
+  expect fault_of(unknown) == Fault { line: 11, problem: :unreadable_entry }
+}
+
+test "an entry for a hidden prompt isn't taken as the answer to a visible one" {
+  expect decoded(fetching("8103022300 8D02043F 91020009") + responding(pin_response))
+    == "SIM:   ask \"****\" digits 0-9\n{withheld}line 5: the response's details aren't those of the open prompt"
+}
+
+test "an entry in a response with the wrong details is still masked" {
+  output =
+    decoded(showing("is 4821") + ask_pin + responding(pin_response.replace("810302", "810309")))
+  expect output.starts_with(shown_unread + asked_unread + withheld + "line 11: ")
+}
+
+test "an entry is masked if damage makes its response look like a restart" {
+  restart = responding(pin_response).replace("> 8014", "> 8010")
+  expect decoded(ask_pin + restart + showing("is 4821")) == asked + "Phone: start\n" + shown
+}
+
+test "a refused entry is masked if only its prompt, or only its response, says that it's hidden" {
+  refusal = "# lines 11-12: the SIM refused TERMINAL RESPONSE (93 00, busy)\n"
+  expect decoded(
+    showing("is 4821") + ask_pin + responding(pin_response.replace("2304", "2300"), "9300")
+  ) == shown + asked + refusal
+  ask_visibly = fetching("8103022300 8D040450494E 91020404")
+  expect decoded(showing("is 4821") + ask_visibly + responding(pin_response, "9300"))
+    == shown + asked.replace(" hidden", "") + refusal
+}
+
+test "a text before a fault doesn't show an entry that comes after the fault" {
+  expect decoded(showing("is 4821") + "?\n" + ask_pin + responding(pin_response))
+    == shown_unread + withheld + "line 7: expected a line that begins with >, < or #"
+}
+
+test "the PIN doesn't show if any one line is lost, repeated or cut short" {
+  lines = (change_pin.utf8() else panic("it's text")).lines()
+  for at, line in lines {
+    var changes: List<Text> = ["{line}\n{line}"]
+    for size in 0..line.size { changes.push(line[..size]) }
+    for change in changes {
+      output = decoded("{lines[..at].join("\n")}\n{change}\n{lines[at + 1..].join("\n")}")
+      expect not ["48", "82", "34 38", "32 31", "3438"].any(part => output.contains(part))
+    }
+  }
+}
 
 // No line of these traces has a number that holds "77".
 const pin = "7777"
@@ -28,7 +101,8 @@ fn Wire.last_sent(self, count: Size) -> List<Place> {
   copy places.last_items(count)
 }
 
-// If the SIM refuses the entry, the phone restarts.
+// The SIM shows the PIN both before it's entered and afterward. If it refuses the entry, the phone
+// restarts.
 fn conversation(coding: Coding, part_size: wire.PartSize, is_refused: Bool) -> Conversation {
   framing = Framing { part_size }
   var out = Wire()
@@ -91,6 +165,35 @@ test "a flipped bit doesn't bring out the PIN, unless it makes a valid trace wit
 
     lines[at] = wire.line_of(direction, bytes)
   }
+}
+
+// A trace of a change of PIN, with the byte at one position changed.
+fn damaged_change(buffer: Buffer, position: Size, flipped_bits: u8) -> Text? {
+  script = "SIM: ask \"PIN\" hidden 4-4\nPhone: enter \"{pin}\"\nSIM: show \"Done\"\nPhone: ok"
+  text = encoded(script, buffer)
+  var lines = text.lines().map(line => line.words().list().map(word => copy word)), seen = 0
+  for edit words in lines {
+    for edit word in words[1..] {
+      byte = u8(word.parse_digits(16) else panic("it's hex"))
+      if seen == position { word = Int(byte ^ flipped_bits).hex(2) }
+      seen += 1
+    }
+  }
+
+  if position >= seen { return none }
+  lines.map(words => words.join(" ")).join("\n")
+}
+
+test "a flipped bit anywhere in a trace doesn't bring out the PIN" {
+  buffer: Buffer = each(3, 255)
+  flipped_bits: u8 = 1 << each(0..8)
+  var position = 0
+  while damaged_change(buffer, position, flipped_bits) is some(text) {
+    expect not decoded(text).contains("77")
+    position += 1
+  }
+
+  expect position > 100
 }
 
 // The ways in which a response can be malformed after its details.

@@ -143,32 +143,3 @@ test "each way to decline decodes to itself" {
   script = "SIM:   show \"Hi\"\nPhone: {each("back", "cancel", "timeout", "help", "unable")}\n"
   expect decoded(encoded(script, 9)) == script
 }
-
-// A trace of a change of PIN, with the byte at one position changed.
-fn damaged_change(pin: Str, buffer: Buffer, position: Size, flipped_bits: u8) -> Text? {
-  script = "SIM: ask \"PIN\" hidden 4-4\nPhone: enter \"{pin}\"\nSIM: show \"Done\"\nPhone: ok"
-  text = encoded(script, buffer)
-  var lines = text.lines().map(line => line.words().list().map(word => copy word)), seen = 0
-  for edit words in lines {
-    for edit word in words[1..] {
-      byte = u8(word.parse_digits(16) else panic("it's hex"))
-      if seen == position { word = Int(byte ^ flipped_bits).hex(2) }
-      seen += 1
-    }
-  }
-
-  if position >= seen { return none }
-  lines.map(words => words.join(" ")).join("\n")
-}
-
-test "a flipped bit anywhere in a trace doesn't bring out the PIN" {
-  buffer: Buffer = each(3, 255)
-  flipped_bits: u8 = 1 << each(0..8)
-  var position = 0
-  while damaged_change("7777", buffer, position, flipped_bits) is some(text) {
-    expect not decoded(text).contains("77")
-    position += 1
-  }
-
-  expect position > 100
-}
