@@ -64,18 +64,6 @@ test "a text before a fault doesn't show an entry that comes after the fault" {
     == shown_unread + withheld + "line 7: expected a line that begins with >, < or #"
 }
 
-test "the PIN doesn't show if any one line is lost, repeated or cut short" {
-  lines = (change_pin.utf8() else panic("it's text")).lines()
-  for at, line in lines {
-    var changes: List<Text> = ["{line}\n{line}"]
-    for size in 0..line.size { changes.push(line[..size]) }
-    for change in changes {
-      output = decoded("{lines[..at].join("\n")}\n{change}\n{lines[at + 1..].join("\n")}")
-      expect not ["48", "82", "34 38", "32 31", "3438"].any(part => output.contains(part))
-    }
-  }
-}
-
 // No line of these traces has a number that holds "77".
 const pin = "7777"
 
@@ -131,16 +119,30 @@ test "without damage, the PIN is masked both times" {
   expect output.count("show \"Use ****\"") == 2 and output.ends_with("Phone: ok\n")
 }
 
-test "the PIN doesn't show if a line is lost, repeated, cut short or given the wrong direction" {
-  lines = each_conversation().wire.lines()
+// Passes on each trace in which one line is lost, repeated, cut short or given the wrong direction.
+fn damage_each_line(whole: Str, handle: fn(Str)) {
+  lines = whole.lines()
   for at, line in lines {
-    var changes: List<Text> = ["{line}\n{line}", ">{line[1..]}", "<{line[1..]}"]
+    var changes: List<Text> = ["{line}\n{line}"]
+    if not line.is_empty() { changes += [">{line[1..]}", "<{line[1..]}"] }
     for size in 0..line.size { changes.push(line[..size]) }
     for change in changes {
-      trace = "{lines[..at].join("\n")}\n{change}\n{lines[at + 1..].join("\n")}"
-      expect not decoded(trace, lists_commands: true).contains("77")
+      handle("{lines[..at].join("\n")}\n{change}\n{lines[at + 1..].join("\n")}")
     }
   }
+}
+
+test "the PIN doesn't show if a line is lost, repeated, cut short or given the wrong direction" {
+  damage_each_line(each_conversation().wire.trace(), trace => {
+    expect not decoded(trace, lists_commands: true).contains("77")
+  })
+}
+
+test "no part of the example's PIN shows if any one line is damaged" {
+  damage_each_line(change_pin.utf8_lossy(), trace => {
+    output = decoded(trace)
+    expect not ["48", "82", "34 38", "32 31", "3438"].any(part => output.contains(part))
+  })
 }
 
 // Messages have no checksum. So a flip in the entry's own field may give a valid trace of someone
