@@ -31,7 +31,7 @@ fn hide_if_paired(edit known: Secrets, steps: [Step], others: [Step], at: Size) 
 
   if steps.get(at)?.event is some(:answered(:entered(entry)))
       and others.get(at)?.event is some(:answered(:entered_hidden)) {
-    entry.hide(edit known, max_digits_before(steps, at))
+    entry.hide(edit known, [max_digits_before(steps, at)])
   }
 }
 

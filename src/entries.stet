@@ -31,15 +31,21 @@ pub fn max_digits_at(shown: Prompt) -> u8? {
   if question.is_digits_only { question.max_length } else { none }
 }
 
-// Makes every form of the entry a secret. `max_digits` is none unless its question is `digits`.
-pub fn Entry.hide(self, edit known: Secrets, max_digits: u8?) {
+// Makes every form of the entry a secret. `max_digits` has an item for each question that the entry
+// may be answering, which is none unless that question is `digits`.
+pub fn Entry.hide(self, edit known: Secrets, max_digits: [u8?]) {
   claim is_remembered(self, known)
-  claim if max_digits is some(most) { has_digit_forms(known, @text, most) }
+  claim every length in max_digits {
+    if length is some(most) { has_digit_forms(known, @text, most) }
+  }
+
   claim known.include(old known), known.is_incomplete == old known.is_incomplete
 
   hide_reading(edit known, @text)
   if @unfilled is some(reading) { hide_reading(edit known, reading) }
-  if max_digits is some(most) { hide_digits(edit known, @text, most) }
+  for length in max_digits {
+    if length is some(most) { hide_digits(edit known, @text, most) }
+  }
 }
 
 // At the end of an echo, packed text can lose a carriage return as fill, and a label loses its
@@ -52,6 +58,9 @@ fn hide_reading(edit known: Secrets, reading: Str) {
 
 // A SIM may keep just a PIN's digits, or as many of them as fit.
 fn hide_digits(edit known: Secrets, text: Str, most: u8) {
+  claim has_digit_forms(known, text, most)
+  claim known.include(old known), known.is_incomplete == old known.is_incomplete
+
   digits = text.char_list().filter(char => char is '0'..='9')
   if digits.size < fewest_masked_digits { return }
   if most != limits.unlimited and fewest_masked_digits <= most < digits.size {

@@ -85,6 +85,12 @@ pub spec fn Session.hides_entry(self, details: Details) -> Bool {
   @is_prompt_hidden() or details.say_hidden()
 }
 
+// A response that's late or damaged also goes by the question that its details name.
+fn Session.max_digits_named_by(self, details: Details) -> u8? {
+  if @open?.details == details or not details.is_digits_only() { return none }
+  @max_lengths.get(details.number) else limits.unlimited
+}
+
 // Remembers a hidden entry, so that it's masked elsewhere, and leaves the prompt open. Either the
 // prompt or the response may have been damaged, so it's enough that one of them says it's hidden.
 pub fn Session.note_entry(edit self, details: Details, response: Response) {
@@ -99,13 +105,8 @@ pub fn Session.note_entry(edit self, details: Details, response: Response) {
 
   if not (@is_prompt_hidden() or details.is_hidden()) { return }
   entry = response.entry else return
-  max_digits = if @open is some(open) { entries.max_digits_at(open.prompt) } else { none }
-  entry.hide(edit @secrets, max_digits)
-
-  // A response that's late or damaged also goes by the question that its details name.
-  if @open?.details != details and details.is_digits_only() {
-    entry.hide(edit @secrets, @max_lengths.get(details.number) else limits.unlimited)
-  }
+  by_prompt = if @open is some(open) { entries.max_digits_at(open.prompt) } else { none }
+  entry.hide(edit @secrets, [by_prompt, @max_digits_named_by(details)])
 }
 
 // Answers the open prompt, which closes it.
