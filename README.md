@@ -1,15 +1,30 @@
 # simmenu
 
-Decodes the exchanges between a phone and a test SIM into the wallet menus that a customer would
-see, with hidden entries masked. It also encodes a scripted dialogue for a phone with a small buffer,
-and checks a trace against the dialogue that was expected.
+simmenu is a command for people who test a wallet whose menus run on a SIM card. It reads the messages
+that passed between a phone and a test SIM, and prints what the customer saw and did, with any PIN
+masked. It can also write those messages for a dialogue that you describe, and check a captured
+session against the dialogue that you expected.
+
+This page uses these words:
+- A **trace** is a text file of the messages between the phone and the SIM, in hex. A message from
+  the phone and the SIM's reply make one **exchange**.
+- A **joined command** is all the exchanges that one of the phone's commands took. There are several
+  if its data or its reply went in parts, or if the phone had to retry with a corrected length.
+- A **prompt** is something that the SIM asks the phone to show or do, such as a menu or a question.
+  The prompts and the customer's answers make up the **dialogue**.
+- A **script** is a dialogue that's written down in a text file.
+- An **entry** is what the customer types at a question. It's a **hidden entry** if the question, or
+  the phone's response to it, says that it mustn't be shown, as with a PIN. To **mask** it is to print
+  `****` in its place.
+
+## Decoding a trace
+Build the program, and decode the example, in which a customer changes her PIN:
 
     stet release -o out/simmenu
     out/simmenu decode examples/change-pin.trace
-    out/simmenu encode --buffer 16 examples/send-money.script | out/simmenu decode --commands
-    out/simmenu check examples/change-pin.script examples/change-pin.trace
 
-The first example prints:
+That prints the dialogue. This test SIM repeats the new PIN in its last notice, so it's masked there
+too:
 
     Phone: start
     SIM:   main-menu "Sika"
@@ -26,56 +41,29 @@ The first example prints:
     SIM:   show "Your PIN is now ****"
     Phone: ok
 
-- `decode` and `encode` read standard input if there's no file, or it's `-`.
-- In traces and scripts, LF, CR LF and a lone CR each end one line, however they're mixed.
-- Wherever a text is printed, the invisible U+00AD, U+200B to U+200D, U+2060 and U+FEFF are escaped,
-  as in `\u{200b}`. So are characters that could control a terminal.
-- `decode --commands` also lists each joined command, with the lines that it took.
-- `encode --buffer BYTES` sets the most data in one message, from 1 to 255 (the default). Headers
-  and status bytes don't count. **A script and its trace hold the real PIN.**
-- The exit code is 1 for a fault in the input, and 2 for a wrong command line or a failed read or
-  write, or 141 if the reader of a pipe goes away. A fault is reported by its line, and never quotes
-  the input. `decode` prints the dialogue up to the fault, and the other commands print nothing.
-- If a fault stops `decode`, **every text is printed as `"****"`**, since one of them may hold an
-  entry that wasn't reached. To read them anyway, decode just the lines before the faulty command,
-  as in `head -n 21 FILE | out/simmenu decode`. That masks only the entries in those lines.
-  A trace that just ends with a prompt still to fetch is a fault too, but its texts show.
+## The commands
+| Command | What it does |
+|-|-|
+| `decode [TRACE]` | Prints a trace's dialogue. With `--commands`, it also lists each joined command, with the lines that it took |
+| `encode [SCRIPT]` | Prints a trace for a script. `--buffer BYTES` sets the most data in one message, from 1 to 255 (the default). Headers and status bytes don't count |
+| `check SCRIPT [TRACE]` | Reports where a trace's dialogue differs from a script |
 
-## What's masked
-A hidden entry is masked wherever a text repeats it. At a `digits` question, so are two more forms:
-its digits 0 to 9 alone, in order, and those digits cut to the question's greatest length, where 255
-is no limit. So "60 517" at `hidden digits 4-4` also masks 60517 and 6051.
+`decode` and `encode` read standard input if there's no file, or it's `-`. So this encodes a script
+for a phone with a buffer of 16 bytes, and decodes it again:
 
-- Either form is left out if it has fewer than four digits.
-- That covers refused entries, and every entry that `check` counts as hidden, each by its own question.
-- **Any other altered copy still shows,** such as "60-51", "605" or one with an invisible character
-  inside.
+    out/simmenu encode --buffer 16 examples/send-money.script | out/simmenu decode --commands
 
-## Entries that break their limits
-Some phones let through what a question forbids. `decode` points that out in comments, with the lines
-of the response's joined command:
+**A script and its trace hold the real PIN,** so take care where you keep them.
 
-    SIM:   ask "Amount" digits 1-6
-    Phone: enter "1,000.50"
-    # lines 5-6: the entry's length is 8, and the most is 6
-    # lines 5-6: the entry has ",." where only digits are allowed
-
-- Each comment that applies is printed, in this order: too short (`the entry's length is 9, and the
-  least is 10`), too long, not digits. A response that's refused, or that declines, gets none.
-- A length counts characters, so € and ₵ are one each, and so is a last `@` that a packed entry keeps.
-  A greatest length of 255 means that there's no upper limit.
-- `digits` allows 0 to 9, `*`, `#` and `+`. The comment gives the other characters, in order and with
-  repeats, quoted, escaped and masked as a text is.
-- **A hidden entry gets no comment,** since that would tell its length or its characters. If any of a
-  visible entry is masked, its length isn't given, and only the characters that show are listed. So
-  no entry gets a comment when a fault masks every text.
-- None of this is a fault. `encode` accepts such an entry, so that a script can try one, and `check`
-  says nothing of it.
+The exit code is 1 for a fault in the input, and 2 for a wrong command line or a failed read or
+write, or 141 if the reader of a pipe goes away. A fault is reported by its line, and never quotes
+the input. `decode` prints the dialogue up to the fault, and the other commands print nothing.
 
 ## Scripts
 A script is written as a decoded dialogue is printed, with the real entry in place of `****`. `#`
 begins a comment. Texts may have `\"`, `\\`, `\n` and `\u{20b5}` in them. A CR in a text has to be
-written as `\u{d}`.
+written as `\u{d}`. In scripts and traces alike, LF, CR LF and a lone CR each end one line, however
+they're mixed.
 
 | Line | Meaning |
 |-|-|
@@ -92,13 +80,16 @@ written as `\u{d}`.
 | `Phone: ok` | Answers any prompt but a `menu` or an `ask` |
 | `Phone: back`, `cancel`, `timeout`, `help` or `unable` | Declines a prompt |
 
-A failed `decode` prints the line below, and its masks would match any texts. So to `check` and
-`encode`, that line of a script is a fault, with or without blanks around it:
-
-    # every text is masked, since a hidden entry may be in the unread part
+Wherever a text is printed, the invisible U+00AD, U+200B to U+200D, U+2060 and U+FEFF are escaped,
+as in `\u{200b}`. So are characters that could control a terminal.
 
 ## Checking a trace
-`check SCRIPT [TRACE]` exits with 0 if nothing differed, and else with 3. The example above prints:
+`check` exits with 0 if nothing differed, and else with 3. The example's script doesn't expect the SIM
+to repeat the PIN:
+
+    out/simmenu check examples/change-pin.script examples/change-pin.trace
+
+So that prints the script's step after `-`, and the trace's after `+`:
 
     script line 14, trace line 30
     - SIM:   show "PIN changed. Ref ****"
@@ -177,9 +168,57 @@ is the character at the base plus its low seven bits, which can't be in D800 to 
 Only FF may follow the counted bytes. `encode` writes only codings 04 and 08, and labels in GSM or
 form 80, with no padding.
 
-## What's proved, and what's tested
-**Proved**
+## What's masked
+A hidden entry is masked wherever a text of the trace has its exact characters, earlier or later, and
+even inside an amount. At a `digits` question, so are two more forms: its digits 0 to 9 alone, in
+order, and those digits cut to the question's greatest length, where 255 is no limit. So "60 517" at
+`hidden digits 4-4` also masks 60517 and 6051.
 
+- Either form is left out if it has fewer than four digits.
+- This covers entries that the SIM refused, and every entry that `check` counts as hidden, each by
+  its own question.
+- A copy that has only lost its end as fill or padding is masked too, as NOTES.md describes.
+- **Any other altered copy still shows,** such as "60-51", "605" or one with an invisible character
+  inside.
+
+If a fault stops `decode`, **every text is printed as `"****"`**, since one of them may hold an entry
+that wasn't reached. To read them anyway, decode just the lines before the faulty command, as in
+`head -n 21 FILE | out/simmenu decode`. That masks only the entries in those lines.
+
+If `decode` had shown a prompt before such a fault, it ends with this comment:
+
+    # every text is masked, since a hidden entry may be in the unread part
+
+Those masks would match any texts. So to `check` and `encode`, that line of a script is a fault, with
+or without blanks around it. Two kinds of fault mask no text, and so don't print the comment. One is a
+fault before any prompt. The other is a trace that just ends with a prompt still to fetch.
+
+## Entries that break their limits
+Some phones let through what a question forbids. `decode` points that out in comments, with the lines
+of the response's joined command:
+
+    SIM:   ask "Amount" digits 1-6
+    Phone: enter "1,000.50"
+    # lines 5-6: the entry's length is 8, and the most is 6
+    # lines 5-6: the entry has ",." where only digits are allowed
+
+- Each comment that applies is printed, in this order: too short (`the entry's length is 9, and the
+  least is 10`), too long, not digits. A response that's refused, or that declines, gets none.
+- A length counts characters, so € and ₵ are one each, and so is a last `@` that a packed entry keeps.
+  A greatest length of 255 means that there's no upper limit.
+- `digits` allows 0 to 9, `*`, `#` and `+`. The comment gives the other characters, in order and with
+  repeats, quoted, escaped and masked as a text is.
+- **A hidden entry gets no comment,** since that would tell its length or its characters. If any of a
+  visible entry is masked, its length isn't given, and only the characters that show are listed. So
+  no entry gets a comment when a fault masks every text.
+- None of this is a fault. `encode` accepts such an entry, so that a script can try one, and `check`
+  says nothing of it.
+
+## What's proved, and what's tested
+The compiler proves the statements in the first part below for every input. Those in the second are
+only tested, on chosen and generated inputs. `stet prove` and `stet test --scripts` check them.
+
+### Proved
 No input makes the program panic, though it can run out of memory.
 
 The other proofs leave out reading the input. They begin with a trace's exchanges or a script's
@@ -188,8 +227,8 @@ steps, and take each prompt and response to be what the program reads from its f
 About `decode`:
 - **Every hidden entry is remembered** to the end of the trace, even if its response was refused or
   came in another command. An entry is hidden if its question or its response says so. If it was
-  read in two ways, both are remembered. If the open question is `digits`, so are the entry's digits,
-  whole and cut, wherever that leaves at least four.
+  read in two ways, with and without a last `@` that may be fill, both are remembered. If the open
+  question is `digits`, so are the entry's digits, whole and cut, wherever that leaves at least four.
 - A response to a hidden question that can't be read is a fault, unless the SIM refused it and the
   phone then sent a readable one that begins with the same bytes.
 - **Every printed text is masked,** with the hidden entries of the whole trace. One `****` replaces
@@ -230,7 +269,8 @@ About `check`:
   with a hidden one. That includes the two forms of their digits, each by its own question. A step
   prints the same whatever its masks hide, and nothing but the report goes to standard output.
 
-**Only tested**
+### Only tested
+The tests cover these jobs and rules, and no proof does:
 - Reading the command line and the files, and ending with the right exit code.
 - Reading and writing the lines of traces and scripts, statuses, alphabets, prompts and responses.
   So finding an entry or an item's number in a message's bytes is only tested, and so is recognizing
@@ -259,7 +299,7 @@ About `check`:
 - Which pairs `check` reports, with their lines and counts, against a model. That hundreds of runs of
   stars stay quick against the longest texts.
 
-**Not guaranteed**
+### Not guaranteed
 - **A mask inside a number that the reader knows can give the PIN away.** If the PIN is 2000, then
   "GHS 2000" prints as "GHS ****". So test PINs should differ from the amounts and phone numbers in
   use. The same goes for a mask in a comment, where an entry's other characters spell a PIN.
