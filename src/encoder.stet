@@ -1,7 +1,7 @@
 // Turns a script into the exchanges that would carry it.
 import ./exchange { Exchange, Instruction, Status }
 import ./problem { Fault }
-import ./prompt { Fetched }
+import ./prompt
 import ./rehearsal
 import ./response
 import ./script { Statement }
@@ -19,8 +19,7 @@ pub type Turn { instruction: Instruction, data: List<u8>, next_prompt: List<u8>?
 
 type Encoder { session: Session = Session(), turns: List<Turn> = [], prompt_number: u8 = 1 }
 
-fn Encoder.announce(edit self, fetched: Fetched) {
-  next_prompt = fetched.bytes()
+fn Encoder.announce(edit self, take next_prompt: List<u8>) {
   if edit @turns.last() is some(turn) {
     turn.next_prompt = next_prompt
   } else {
@@ -33,7 +32,7 @@ fn Encoder.announce(edit self, fetched: Fetched) {
 fn Encoder.add(edit self, statement: Statement) {
   match rehearsal.play(edit @session, statement, @prompt_number) {
     :started => @turns.push(Turn { instruction: :terminal_profile, data: profile })
-    :shown(fetched) => @announce(fetched)
+    :shown(details, shown) => @announce(prompt.write(details, shown))
     :answered(details, sent, _) =>
       @turns.push(Turn { instruction: :terminal_response, data: response.write(details, sent) })
     :opened(item) =>

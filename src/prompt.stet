@@ -181,11 +181,11 @@ fn Menu.write(self, edit out: List<u8>) {
   }
 }
 
-pub fn Fetched.bytes(self) -> List<u8> {
+pub fn write(details: Details, shown: Prompt) -> List<u8> {
   var inner = List<u8>(), out = List<u8>()
-  @details.write(edit inner)
-  fields.write_devices(edit inner, :sim, if @prompt is :notice(_) { :display } else { :phone })
-  match @prompt {
+  details.write(edit inner)
+  fields.write_devices(edit inner, :sim, if shown is :notice(_) { :display } else { :phone })
+  match shown {
     :main_menu(menu) | :menu(menu) => menu.write(edit inner)
     :notice(text) | :one_key(text) => Tag.text.write(edit inner, alphabet.write_text(text))
     :question(question) => {

@@ -46,12 +46,12 @@ test "a malformed prompt is refused" {
 
 test "any prompt reads back as it was written" (prompt: UnpaddedPrompt, number: u8) {
   fetched = Fetched { details: prompt.details(number), prompt }
-  expect read(fetched.bytes()) == fetched
+  expect read(write(fetched.details, prompt)) == fetched
 }
 
 test "the longest notice that fits, and one that doesn't" {
   details = Prompt.notice("").details(1)
   longest = Fetched { details, prompt: :notice("a".repeat(65_521)) }
-  expect read(longest.bytes()) == longest
-  expect Fetched { details, prompt: :notice("a".repeat(65_522)) }.bytes() fails :too_long
+  expect read(write(details, longest.prompt)) == longest
+  expect write(details, :notice("a".repeat(65_522))) fails :too_long
 }

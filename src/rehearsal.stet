@@ -10,12 +10,16 @@ import ./session { Answer, Session }
 import ./transcript { Step, Transcript }
 
 // What a statement did, with all that's needed either to print it or to encode it.
-pub type Played = started | shown(Fetched) | answered(Details, Response, Answer) | opened(Item)
+pub type Played =
+  | started
+  | shown(Details, read Prompt)
+  | answered(Details, Response, Answer)
+  | opened(Item)
 
 fn Played.into_event(take self) -> Event {
   match take self {
     :started => :started
-    :shown(fetched) => :shown(take fetched.prompt)
+    :shown(_, shown) => :shown(shown)
     :answered(_, _, given) => :answered(given)
     :opened(item) => :opened(item)
   }
@@ -66,9 +70,9 @@ pub fn play(edit phone: Session, statement: Statement, prompt_number: u8) -> Pla
       :started
     }
     :show(shown) => {
-      fetched = Fetched { details: shown.details(prompt_number), prompt: shown }
-      phone.show(fetched)
-      :shown(fetched)
+      details = shown.details(prompt_number)
+      phone.show(Fetched { details, prompt: shown })
+      :shown(details, shown)
     }
     :answer(action) => answer(edit phone, action)
     :open(choice) => :opened(open_item(phone, choice))
