@@ -67,6 +67,12 @@ fn pair_steps(expected: [Step], found: [Step], take known: Secrets) -> Report {
   for at in 0..max(expected.size, found.size) {
     invariant at <= expected.size, at <= found.size, report.matched <= at
 
+    // Without this, the search for a proof may not end in time.
+    invariant every i in 0..at {
+      hides_if_paired(report.secrets, expected, found, i)
+        and hides_if_paired(report.secrets, found, expected, i)
+    }
+
     is_pair = at < expected.size and at < found.size
     verdict = if is_pair { comparison.compare(expected[at], found[at]) } else { :parts }
     if verdict is :matches {
