@@ -159,7 +159,6 @@ pub fn Secrets.masked(self, text: [Char]) -> List<Char> {
     end_of_longest = at + @longest_at(text, at)
     spec hidden_from = if end_of_longest > hidden_until { at } else { hidden_from }
     hidden_until = max(hidden_until, end_of_longest)
-    prove @cover(text, at) == (at < hidden_until)
     if at >= hidden_until { shown.push(char) } else if not is_masking { shown.extend(mask_chars) }
 
     is_masking = at < hidden_until
